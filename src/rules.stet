@@ -1,0 +1,64 @@
+// The terms that the claims use, written from SPEC.md. None of this is built, and it calls none of
+// the library's code, so that one slip can't change both.
+
+import ./round { Round }
+
+pub spec fn visits_each_once(round: Round, order: [Size]) -> Bool {
+  (every household in order { household < round.households.size })
+    and every household in 0..round.households.size { order.count(each => each == household) == 1 }
+}
+
+// Position 0 is the first stop. The start comes before it, and the station after the last.
+pub spec fn place_at(round: Round, order: [Size], at: Int) -> Int {
+  if at < 0 { return round.households.size }
+  if at < order.size { order[at] } else { round.households.size + 1 }
+}
+
+// The minutes of riding that end at a position.
+pub spec fn leg(round: Round, order: [Size], at: Int) -> Int {
+  row = place_at(round, order, at - 1)
+  round.travel.get(row * (round.households.size + 2) + place_at(round, order, at)) else 0
+}
+
+pub spec fn ready_at(round: Round, order: [Size], at: Int) -> Int {
+  round.households.get(place_at(round, order, at))?.ready else 0
+}
+
+// The last minute that's on time at a position. At the station, that's when the train leaves.
+pub spec fn due_at(round: Round, order: [Size], at: Int) -> Int {
+  round.households.get(place_at(round, order, at))?.due else round.train_time
+}
+
+// The carrier leaves a door as soon as they're there and the tin is ready.
+pub spec fn departure(round: Round, order: [Size], at: Int) -> Int {
+  decreases max(at + 1, 0)
+
+  if at < 0 { return round.start_time }
+  max(departure(round, order, at - 1) + leg(round, order, at), ready_at(round, order, at))
+}
+
+pub spec fn arrival(round: Round, order: [Size], at: Int) -> Int {
+  departure(round, order, at - 1) + leg(round, order, at)
+}
+
+pub spec fn minutes_late(round: Round, order: [Size], at: Int) -> Int {
+  max(arrival(round, order, at) - due_at(round, order, at), 0)
+}
+
+// The total lateness at the first `count` doors.
+pub spec fn lateness_before(round: Round, order: [Size], count: Int) -> Int {
+  range_list(0, count).sum(at => minutes_late(round, order, at))
+}
+
+pub spec fn door_lateness(round: Round, order: [Size]) -> Int {
+  lateness_before(round, order, order.size)
+}
+
+pub spec fn train_lateness(round: Round, order: [Size]) -> Int {
+  minutes_late(round, order, order.size)
+}
+
+// The minutes of riding in the first `count` legs.
+pub spec fn riding_before(round: Round, order: [Size], count: Int) -> Int {
+  range_list(0, count).sum(at => leg(round, order, at))
+}

@@ -1,0 +1,84 @@
+// Works out what happens at each door and at the station, for a given order of stops.
+
+import ./progress { Progress }
+import ./round { Round }
+import ./rules
+
+// One stop of a round. All its times are in minutes.
+pub data Visit {
+  household: Size,
+  arrival: Int,
+  // How long the carrier waits for the tin.
+  wait: Int,
+  // How long the window stays open after the carrier arrives, or 0 if it has closed.
+  slack: Int,
+  // How long ago the window closed, or 0 if the carrier is on time.
+  late: Int,
+}
+
+pub data LateStop { household: Size, minutes: Int }
+
+pub data Timetable {
+  // A visit for each stop, in the order that they're made.
+  visits: List<Visit>,
+  // The visits that are late, in the same order.
+  late_stops: List<LateStop>,
+  // The sum of the late stops' minutes. It doesn't count the train.
+  door_lateness: i128,
+  station_arrival: Int,
+  // The minutes by which the train is missed, or 0 if it's caught.
+  train_lateness: Int,
+  // The minutes on the bicycle, without the waits.
+  riding: Int,
+}
+
+spec fn Visit.is_true_of(self, round: Round, order: [Size], at: Int) -> Bool {
+  @household == rules.place_at(round, order, at)
+    and @arrival == rules.arrival(round, order, at)
+    and @wait == rules.departure(round, order, at) - @arrival
+    and @slack == max(rules.due_at(round, order, at) - @arrival, 0)
+    and @late == rules.minutes_late(round, order, at)
+}
+
+pub spec fn Timetable.is_true_of(self, round: Round, order: [Size]) -> Bool {
+  @visits.size == order.size
+    and (every at, visit in @visits { visit.is_true_of(round, order, at) })
+    and @late_stops == @visits
+      .filter(visit => visit.late > 0)
+      .map(visit => LateStop { household: visit.household, minutes: visit.late })
+    and @door_lateness == rules.door_lateness(round, order)
+    and @station_arrival == rules.arrival(round, order, order.size)
+    and @train_lateness == rules.train_lateness(round, order)
+    and @riding == rules.riding_before(round, order, order.size + 1)
+}
+
+pub fn Timetable.of(round: Round, order: [Size]) -> Timetable {
+  proved require round.fits(order)
+  claim result.is_true_of(round, order)
+
+  var visits = List<Visit>(), progress = Progress.at_start(round)
+  for at, household in order {
+    invariant progress.legs == at, progress.follows(round, order), visits.size == at
+    invariant every done, visit in visits { visit.is_true_of(round, order, done) }
+
+    arrival = progress.arrival_at(round, household)
+    progress = progress.collect(round, household)
+    spare = round.households[household].due - arrival
+    wait = progress.time - arrival
+    visits.push(Visit { household, arrival, wait, slack: max(spare, 0), late: max(-spare, 0) })
+  }
+
+  late_stops = visits
+    .filter(visit => visit.late > 0)
+    .map(visit => LateStop { household: visit.household, minutes: visit.late })
+
+  station_arrival = progress.arrival_at(round, round.station())
+  Timetable {
+    visits,
+    late_stops,
+    door_lateness: progress.lateness,
+    station_arrival,
+    train_lateness: max(station_arrival - round.train_time, 0),
+    riding: progress.riding + (station_arrival - progress.time),
+  }
+}
