@@ -1,0 +1,98 @@
+//! A small planner, which keeps the addresses and the map for one round in Vile Parle.
+
+mod map;
+
+use map::Map;
+use std::error::Error;
+use stet_tiffin::{timetable_of, Household, Round, Timetable};
+
+const START: &str = "Parleshwar Temple";
+const STATION: &str = "Vile Parle Station";
+
+struct Customer {
+    name: &'static str,
+    address: &'static str,
+    household: Household,
+}
+
+/// Minutes since midnight.
+const fn at(hour: u32, minute: u32) -> u32 {
+    hour * 60 + minute
+}
+
+fn customers() -> Vec<Customer> {
+    let customer = |name, address, ready, due, is_pinned| Customer {
+        name,
+        address,
+        household: Household {
+            ready,
+            due,
+            is_pinned,
+        },
+    };
+    vec![
+        // The crate is kept at the Joshis', so theirs has to be the first stop.
+        customer("Joshi", "Tejpal Road", at(9, 0), at(9, 5), true),
+        customer("Shaikh", "Subhash Road", at(9, 15), at(9, 22), false),
+        customer("D'Souza", "Hanuman Road", at(9, 8), at(9, 14), false),
+        customer("Iyer", "Park Road", at(9, 5), at(9, 12), false),
+        customer("Mehta", "Nehru Road", at(9, 28), at(9, 34), false),
+        customer("Kulkarni", "Sahar Road", at(9, 15), at(9, 20), false),
+    ]
+}
+
+fn streets() -> Map<'static> {
+    let mut map = Map::default();
+    map.two_way(START, "Tejpal Road", 3);
+    map.two_way("Tejpal Road", "Park Road", 4);
+    map.one_way("Park Road", "Hanuman Road", 3);
+    map.one_way("Hanuman Road", "Tejpal Road", 5);
+    map.two_way("Hanuman Road", "Subhash Road", 4);
+    map.two_way("Subhash Road", "Sahar Road", 7);
+    map.one_way("Sahar Road", "Nehru Road", 4);
+    map.two_way("Subhash Road", "Nehru Road", 6);
+    map.two_way("Nehru Road", STATION, 5);
+    map
+}
+
+fn round_for(customers: &[Customer]) -> Result<Round, String> {
+    let mut places: Vec<&str> = customers.iter().map(|each| each.address).collect();
+    places.extend([START, STATION]);
+    Ok(Round {
+        households: customers.iter().map(|each| each.household).collect(),
+        travel: streets().matrix(&places)?,
+        start_time: at(9, 0),
+        train_time: at(9, 38),
+    })
+}
+
+fn clock(minutes: i64) -> String {
+    format!("{:02}:{:02}", minutes / 60, minutes % 60)
+}
+
+fn print(title: &str, customers: &[Customer], timetable: &Timetable) {
+    println!("{title}: {} min riding", timetable.riding);
+    for visit in &timetable.visits {
+        let Customer { name, address, .. } = customers[visit.household];
+        let note = match visit.late {
+            0 => format!("wait {}, slack {}", visit.wait, visit.slack),
+            late => format!("{late} min LATE"),
+        };
+        println!("  {}  {name:<9} {address:<13} {note}", clock(visit.arrival));
+    }
+
+    let note = match timetable.train_lateness {
+        0 => "catches the train".into(),
+        late => format!("MISSES the train by {late} min"),
+    };
+    let arrival = clock(timetable.station_arrival);
+    println!("  {arrival}  {STATION:<23} {note}");
+}
+
+fn main() -> Result<(), Box<dyn Error>> {
+    let customers = customers();
+    let round = round_for(&customers)?;
+    let order: Vec<usize> = (0..customers.len()).collect();
+    print("As given", &customers, &timetable_of(&round, &order)?);
+    Ok(())
+}
