@@ -1,5 +1,6 @@
 // A slow, plain version of the library, which calls none of its code.
 
+import /src/moves { Move }
 import /src/round { Round }
 
 pub data Ride {
@@ -25,4 +26,33 @@ pub fn ride(round: Round, order: [Size]) -> Ride {
   }
 
   Ride { arrivals, door_lateness, train_lateness: max(now - round.train_time, 0), riding }
+}
+
+// Cuts a run out of the unpinned stops, puts it back elsewhere, and deals them around the pins.
+pub fn moved(round: Round, order: [Size], move: Move) -> List<Size> {
+  free = order.filter(household => not round.households[household].is_pinned)
+  var run = copy free[move.from..move.from + move.size]
+  if move.is_reversed { run.reverse() }
+  rest = free[..move.from] + free[move.from + move.size..]
+
+  var to_deal = rest[..move.to] + run + rest[move.to..], dealt = List<Size>()
+  for household in order {
+    dealt.push(if round.households[household].is_pinned { household } else { to_deal.remove(0) })
+  }
+
+  dealt
+}
+
+pub fn all_moves(round: Round, longest_run: Size) -> List<Move> {
+  free = round.households.count(door => not door.is_pinned)
+  var moves = List<Move>()
+  for from in 0..free {
+    for size in 1..=min(longest_run, free - from) {
+      for to in 0..=free - size {
+        for is_reversed in [false, true] { moves.push(Move { from, size, to, is_reversed }) }
+      }
+    }
+  }
+
+  moves
 }

@@ -1,0 +1,58 @@
+// The local moves: reversing a run of stops, relocating it, or both.
+//
+// A move sees only the stops that aren't pinned. Their positions in the order are its *slots*, and
+// it counts in those, so stops can pass a pinned one without shifting it.
+
+import ./round { Round }
+
+// Takes out the run of `size` stops that begins at slot `from`, and puts it back to begin at `to`.
+// A plain reversal has `to == from`.
+pub data Move { from: Size, size: Size, to: Size, is_reversed: Bool }
+
+pub spec fn Move.fits(self, slot_count: Int) -> Bool {
+  @size >= 1 and @from + @size <= slot_count and @to + @size <= slot_count
+}
+
+pub spec fn are_slots_in(slots: [Size], stop_count: Int) -> Bool {
+  (every at in slots { at < stop_count }) and every b in 0..slots.size {
+    every a in 0..b { slots[a] < slots[b] }
+  }
+}
+
+pub fn slots_of(round: Round, order: [Size]) -> List<Size> {
+  proved require round.fits(order)
+  claim are_slots_in(result, order.size)
+  claim every at, household in order { result.has(at) == not round.households[household].is_pinned }
+
+  var slots = List<Size>()
+  for at, household in order {
+    if not round.households[household].is_pinned { slots.push(at) }
+  }
+
+  slots
+}
+
+pub fn Move.apply(self, edit order: [Size], slots: [Size]) {
+  proved require are_slots_in(slots, order.size), @fits(slots.size)
+  claim is_permutation(order, old order)
+  claim every at in 0..order.size { slots.has(at) or order[at] == (old order)[at] }
+
+  // Reversing the run together with the stops that it passes exchanges the two, and leaves each
+  // backward.
+  reverse_slots(edit order, slots, min(@from, @to), max(@from, @to) + @size)
+  if @from < @to {
+    reverse_slots(edit order, slots, @from, @to)
+  } else {
+    reverse_slots(edit order, slots, @to + @size, @from + @size)
+  }
+
+  if not @is_reversed { reverse_slots(edit order, slots, @to, @to + @size) }
+}
+
+fn reverse_slots(edit order: [Size], slots: [Size], first: Size, end: Size) {
+  proved require are_slots_in(slots, order.size), first <= end <= slots.size
+  claim is_permutation(order, old order)
+  claim every at in 0..order.size { slots.has(at) or order[at] == (old order)[at] }
+
+  for done in 0..(end - first) / 2 { order.swap(slots[first + done], slots[end - 1 - done]) }
+}
