@@ -4,7 +4,39 @@ must not panic
 
 import ./src/round { BadOrder, Round }
 import ./src/rules
+import ./src/search { RunLength }
 import ./src/timetable { Timetable }
+
+// A `longest_run` that suits most rounds.
+export const usual_longest_run = 3
+
+// Rewrites the order until no move improves it, and returns the new order's timetable. The order
+// lists each household's number once. A move reverses or relocates up to `longest_run` stops.
+export fn improve(round: Round, edit order: [Size], longest_run: RunLength) -> Timetable
+    fails BadOrder {
+  claim terminates
+  claim succeeds == rules.visits_each_once(round, old order)
+  claim if fails { order == old order }
+  claim if succeeds { rules.visits_each_once(round, order) }
+  claim rules.keeps_pins(round, old order, order)
+
+  // A round that was on time stays on time, and one that was late gets no later.
+  claim if rules.meets_every_window(round, old order) { rules.meets_every_window(round, order) }
+  claim if rules.catches_train(round, old order) { rules.catches_train(round, order) }
+  claim rules.door_lateness(round, order) <= rules.door_lateness(round, old order)
+  claim rules.train_lateness(round, order) <= rules.train_lateness(round, old order)
+
+  // The carrier isn't given a new order for nothing.
+  claim order == old order or rules.is_better(round, order, old order)
+  claim if succeeds { result.is_true_of(round, order) }
+
+  round.check_order(order)
+  improved = search.descend(round, order, longest_run)
+  proof rules.on_time_is_no_lateness(round, order)
+  proof rules.on_time_is_no_lateness(round, improved)
+  order.copy_from(improved)
+  Timetable.of(round, order)
+}
 
 // Returns the timetable of an order as it stands. The order lists each household's number once.
 export fn timetable_of(round: Round, order: [Size]) -> Timetable fails BadOrder {

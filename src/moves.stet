@@ -13,6 +13,16 @@ pub spec fn Move.fits(self, slot_count: Int) -> Bool {
   @size >= 1 and @from + @size <= slot_count and @to + @size <= slot_count
 }
 
+// Returns the slot whose stop this move brings to `slot`.
+pub spec fn Move.source(self, slot: Int) -> Int {
+  if @to <= slot < @to + @size {
+    return @from + if @is_reversed { @to + @size - 1 - slot } else { slot - @to }
+  }
+
+  if @from <= slot < @to { return slot + @size }
+  if @to + @size <= slot < @from + @size { slot - @size } else { slot }
+}
+
 pub spec fn are_slots_in(slots: [Size], stop_count: Int) -> Bool {
   (every at in slots { at < stop_count }) and every b in 0..slots.size {
     every a in 0..b { slots[a] < slots[b] }
@@ -36,6 +46,7 @@ pub fn Move.apply(self, edit order: [Size], slots: [Size]) {
   proved require are_slots_in(slots, order.size), @fits(slots.size)
   claim is_permutation(order, old order)
   claim every at in 0..order.size { slots.has(at) or order[at] == (old order)[at] }
+  claim every slot, at in slots { order[at] == (old order)[slots[@source(slot)]] }
 
   // Reversing the run together with the stops that it passes exchanges the two, and leaves each
   // backward.
@@ -53,6 +64,16 @@ fn reverse_slots(edit order: [Size], slots: [Size], first: Size, end: Size) {
   proved require are_slots_in(slots, order.size), first <= end <= slots.size
   claim is_permutation(order, old order)
   claim every at in 0..order.size { slots.has(at) or order[at] == (old order)[at] }
+  claim every slot, at in slots {
+    order[at] == (old order)[slots[if first <= slot < end { first + end - 1 - slot } else { slot }]]
+  }
 
-  for done in 0..(end - first) / 2 { order.swap(slots[first + done], slots[end - 1 - done]) }
+  for done in 0..(end - first) / 2 {
+    invariant every slot, at in slots {
+      is_swapped = first <= slot < first + done or end - done <= slot < end
+      order[at] == (old order)[slots[if is_swapped { first + end - 1 - slot } else { slot }]]
+    }
+
+    order.swap(slots[first + done], slots[end - 1 - done])
+  }
 }

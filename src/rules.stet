@@ -62,3 +62,40 @@ pub spec fn train_lateness(round: Round, order: [Size]) -> Int {
 pub spec fn riding_before(round: Round, order: [Size], count: Int) -> Int {
   range_list(0, count).sum(at => leg(round, order, at))
 }
+
+pub spec fn riding(round: Round, order: [Size]) -> Int {
+  riding_before(round, order, order.size + 1)
+}
+
+pub spec fn keeps_pins(round: Round, before: [Size], after: [Size]) -> Bool {
+  after.size == before.size and every at, household in before {
+    if round.households.get(household)?.is_pinned else false { after[at] == household }
+  }
+}
+
+pub spec fn meets_every_window(round: Round, order: [Size]) -> Bool {
+  every at in 0..order.size { arrival(round, order, at) <= due_at(round, order, at) }
+}
+
+pub spec fn catches_train(round: Round, order: [Size]) -> Bool {
+  arrival(round, order, order.size) <= round.train_time
+}
+
+// What the search goes by, most important first.
+pub spec fn merits(round: Round, order: [Size]) -> (Int, Int, Int) {
+  (door_lateness(round, order), arrival(round, order, order.size), riding(round, order))
+}
+
+pub spec fn is_better(round: Round, order: [Size], other: [Size]) -> Bool {
+  train_lateness(round, order) <= train_lateness(round, other)
+    and merits(round, order) < merits(round, other)
+}
+
+pub proof fn on_time_is_no_lateness(round: Round, order: [Size]) {
+  claim meets_every_window(round, order) == (door_lateness(round, order) <= 0)
+
+  prove every count in 0..=order.size {
+    (lateness_before(round, order, count) <= 0)
+      == every at in 0..count { minutes_late(round, order, at) == 0 }
+  }
+}

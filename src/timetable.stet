@@ -1,5 +1,6 @@
 // Works out what happens at each door and at the station, for a given order of stops.
 
+import ./outcome { Outcome }
 import ./progress { Progress }
 import ./round { Round }
 import ./rules
@@ -49,7 +50,7 @@ pub spec fn Timetable.is_true_of(self, round: Round, order: [Size]) -> Bool {
     and @door_lateness == rules.door_lateness(round, order)
     and @station_arrival == rules.arrival(round, order, order.size)
     and @train_lateness == rules.train_lateness(round, order)
-    and @riding == rules.riding_before(round, order, order.size + 1)
+    and @riding == rules.riding(round, order)
 }
 
 pub fn Timetable.of(round: Round, order: [Size]) -> Timetable {
@@ -72,13 +73,7 @@ pub fn Timetable.of(round: Round, order: [Size]) -> Timetable {
     .filter(visit => visit.late > 0)
     .map(visit => LateStop { household: visit.household, minutes: visit.late })
 
-  station_arrival = progress.arrival_at(round, round.station())
-  Timetable {
-    visits,
-    late_stops,
-    door_lateness: progress.lateness,
-    station_arrival,
-    train_lateness: max(station_arrival - round.train_time, 0),
-    riding: progress.riding + (station_arrival - progress.time),
-  }
+  Outcome { door_lateness, train_lateness, station_arrival, riding } =
+    Outcome.after(round, progress)
+  Timetable { visits, late_stops, door_lateness, station_arrival, train_lateness, riding }
 }

@@ -56,3 +56,11 @@ pub fn all_moves(round: Round, longest_run: Size) -> List<Move> {
 
   moves
 }
+
+pub fn Ride.is_better(self, other: Ride) -> Bool {
+  if @train_lateness > other.train_lateness { return false }
+  if @door_lateness != other.door_lateness { return @door_lateness < other.door_lateness }
+  station = @arrivals.size - 1
+  saved = other.arrivals[station] - @arrivals[station]
+  saved > 0 or (saved == 0 and @riding < other.riding)
+}

@@ -1,0 +1,49 @@
+// Decides whether one order of stops is better than another.
+
+import ./progress { Progress }
+import ./round { Round }
+import ./rules
+
+pub data Outcome { door_lateness: i128, train_lateness: Int, station_arrival: Int, riding: Int }
+  where door_lateness >= 0, station_arrival >= 0, riding >= 0
+
+pub spec fn Outcome.is_true_of(self, round: Round, order: [Size]) -> Bool {
+  @door_lateness == rules.door_lateness(round, order)
+    and @train_lateness == rules.train_lateness(round, order)
+    and @station_arrival == rules.arrival(round, order, order.size)
+    and @riding == rules.riding(round, order)
+}
+
+// Rides from the last door to the station.
+pub fn Outcome.after(round: Round, last: Progress) -> Outcome {
+  proved require last.legs <= round.households.size, last.place <= round.start()
+
+  station_arrival = last.arrival_at(round, round.station())
+  Outcome {
+    door_lateness: last.lateness,
+    train_lateness: max(station_arrival - round.train_time, 0),
+    station_arrival,
+    riding: last.riding + (station_arrival - last.time),
+  }
+}
+
+pub fn Outcome.of(round: Round, order: [Size]) -> Outcome {
+  proved require round.fits(order)
+  claim result.is_true_of(round, order)
+
+  var progress = Progress.at_start(round)
+  for at, household in order {
+    invariant progress.legs == at, progress.follows(round, order)
+
+    progress = progress.collect(round, household)
+  }
+
+  Outcome.after(round, progress)
+}
+
+// The train is never traded for the doors, since missing it makes every lunch late.
+pub fn Outcome.beats(self, other: Outcome) -> Bool {
+  @train_lateness <= other.train_lateness
+    and (@door_lateness, @station_arrival, @riding)
+      < (other.door_lateness, other.station_arrival, other.riding)
+}
