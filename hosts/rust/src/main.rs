@@ -4,7 +4,7 @@ mod map;
 
 use map::Map;
 use std::error::Error;
-use stet_tiffin::{timetable_of, Household, Round, Timetable};
+use stet_tiffin::{improve, timetable_of, Household, Round, Timetable, USUAL_LONGEST_RUN};
 
 const START: &str = "Parleshwar Temple";
 const STATION: &str = "Vile Parle Station";
@@ -37,7 +37,7 @@ fn customers() -> Vec<Customer> {
         customer("D'Souza", "Hanuman Road", at(9, 8), at(9, 14), false),
         customer("Iyer", "Park Road", at(9, 5), at(9, 12), false),
         customer("Mehta", "Nehru Road", at(9, 28), at(9, 34), false),
-        customer("Kulkarni", "Sahar Road", at(9, 15), at(9, 20), false),
+        customer("Kulkarni", "Sahar Road", at(9, 20), at(9, 25), false),
     ]
 }
 
@@ -92,7 +92,24 @@ fn print(title: &str, customers: &[Customer], timetable: &Timetable) {
 fn main() -> Result<(), Box<dyn Error>> {
     let customers = customers();
     let round = round_for(&customers)?;
-    let order: Vec<usize> = (0..customers.len()).collect();
+    let mut order: Vec<usize> = (0..customers.len()).collect();
     print("As given", &customers, &timetable_of(&round, &order)?);
+
+    let timetable = improve(&round, &mut order, USUAL_LONGEST_RUN)?;
+    print("Improved", &customers, &timetable);
     Ok(())
+}
+
+#[cfg(test)]
+mod tests {
+    use super::*;
+
+    #[test]
+    fn the_sample_round_ends_up_on_time() {
+        let mut order = [0, 1, 2, 3, 4, 5];
+        let round = round_for(&customers()).unwrap();
+        let timetable = improve(&round, &mut order, USUAL_LONGEST_RUN).unwrap();
+        assert_eq!(order, [0, 3, 2, 1, 5, 4]);
+        assert_eq!((timetable.door_lateness, timetable.train_lateness), (0, 0));
+    }
 }

@@ -1,6 +1,6 @@
 //! Checks what crosses between Rust and the library.
 
-use stet_tiffin::{stet, timetable_of, BadOrder, Household, LateStop, Round};
+use stet_tiffin::{improve, stet, timetable_of, BadOrder, Household, LateStop, Round};
 
 fn window(ready: u32, due: u32) -> Household {
     Household::with_defaults(ready, due)
@@ -59,4 +59,36 @@ fn a_backward_window_is_rejected() {
         error.to_string().contains("can't close before it opens"),
         "{error}"
     );
+}
+
+#[test]
+fn the_order_is_rewritten_in_place_and_what_is_still_late_is_reported() {
+    let mut order = [0, 1];
+    let timetable = improve(&one_way_loop(), &mut order, 3).unwrap();
+    assert_eq!(order, [1, 0]);
+    assert_eq!(timetable.late_stops, [late(0, 1)]);
+    assert_eq!(timetable.train_lateness, 0);
+}
+
+#[test]
+fn a_refused_call_leaves_the_order_alone() {
+    for (given, longest_run) in [([0, 2], 3), ([0, usize::MAX], 3), ([0, 1], 0)] {
+        let mut order = given;
+        assert!(improve(&one_way_loop(), &mut order, longest_run).is_err());
+        assert_eq!(order, given);
+    }
+}
+
+#[test]
+fn the_largest_numbers_do_not_overflow() {
+    let round = Round {
+        households: vec![window(0, 0); 2],
+        travel: vec![u32::MAX; 16],
+        start_time: u32::MAX,
+        train_time: 0,
+    };
+    let timetable = improve(&round, &mut [0, 1], i64::MAX).unwrap();
+    let leg = i64::from(u32::MAX);
+    assert_eq!(timetable.late_stops, [late(0, 2 * leg), late(1, 3 * leg)]);
+    assert_eq!(timetable.train_lateness, 4 * leg);
 }
