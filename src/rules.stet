@@ -67,6 +67,23 @@ pub spec fn riding(round: Round, order: [Size]) -> Int {
   riding_before(round, order, order.size + 1)
 }
 
+// True if reaching a position at `time` makes nothing later than it already is, there or after it.
+pub spec fn is_harmless(round: Round, order: [Size], at: Int, time: Int) -> Bool {
+  decreases max(order.size - at, 0)
+
+  if time - due_at(round, order, at) > minutes_late(round, order, at) { return false }
+  if at >= order.size { return true }
+  next_time = max(time, ready_at(round, order, at)) + leg(round, order, at + 1)
+  is_harmless(round, order, at + 1, next_time)
+}
+
+pub spec fn is_leeway(round: Round, order: [Size], at: Int, minutes: Int) -> Bool {
+  latest = arrival(round, order, at) + minutes
+  minutes >= 0
+    and is_harmless(round, order, at, latest)
+    and not is_harmless(round, order, at, latest + 1)
+}
+
 pub spec fn keeps_pins(round: Round, before: [Size], after: [Size]) -> Bool {
   after.size == before.size and every at, household in before {
     if round.households.get(household)?.is_pinned else false { after[at] == household }
@@ -98,4 +115,36 @@ pub proof fn on_time_is_no_lateness(round: Round, order: [Size]) {
     (lateness_before(round, order, count) <= 0)
       == every at in 0..count { minutes_late(round, order, at) == 0 }
   }
+}
+
+pub proof fn earlier_is_harmless(round: Round, order: [Size], at: Int, time: Int, later: Int) {
+  claim if time <= later and is_harmless(round, order, at, later) {
+    is_harmless(round, order, at, time)
+  }
+
+  decreases max(order.size - at, 0)
+
+  if at < order.size {
+    ready = ready_at(round, order, at)
+    minutes = leg(round, order, at + 1)
+    earlier_is_harmless(
+      round,
+      order,
+      at + 1,
+      max(time, ready) + minutes,
+      max(later, ready) + minutes,
+    )
+  }
+}
+
+pub proof fn leeway_from_next(round: Round, order: [Size], at: Int, next: Int) {
+  require 0 <= at < order.size, is_leeway(round, order, at + 1, next)
+
+  spec arrives = arrival(round, order, at)
+  spec slack = max(due_at(round, order, at) - arrives, 0)
+  spec minutes = min(slack, departure(round, order, at) - arrives + next)
+  claim is_leeway(round, order, at, minutes)
+
+  next_time = max(arrives + minutes, ready_at(round, order, at)) + leg(round, order, at + 1)
+  earlier_is_harmless(round, order, at + 1, next_time, arrival(round, order, at + 1) + next)
 }

@@ -15,6 +15,9 @@ pub data Visit {
   slack: Int,
   // How long ago the window closed, or 0 if the carrier is on time.
   late: Int,
+  // How much later the carrier could arrive without adding to the lateness here, at a later door
+  // or at the train.
+  leeway: Int = 0,
 }
 
 pub data LateStop { household: Size, minutes: Int }
@@ -44,6 +47,7 @@ spec fn Visit.is_true_of(self, round: Round, order: [Size], at: Int) -> Bool {
 pub spec fn Timetable.is_true_of(self, round: Round, order: [Size]) -> Bool {
   @visits.size == order.size
     and (every at, visit in @visits { visit.is_true_of(round, order, at) })
+    and (every at, visit in @visits { rules.is_leeway(round, order, at, visit.leeway) })
     and @late_stops == @visits
       .filter(visit => visit.late > 0)
       .map(visit => LateStop { household: visit.household, minutes: visit.late })
@@ -69,11 +73,26 @@ pub fn Timetable.of(round: Round, order: [Size]) -> Timetable {
     visits.push(Visit { household, arrival, wait, slack: max(spare, 0), late: max(-spare, 0) })
   }
 
+  Outcome { door_lateness, train_lateness, station_arrival, riding } =
+    Outcome.after(round, progress)
+
+  // A wait absorbs that much of a delay, and the rest is passed on to the next stop.
+  var leeway = max(round.train_time - station_arrival, 0)
+  for at in reverse 0..visits.size {
+    invariant visits.size == order.size, rules.is_leeway(round, order, at, leeway), leeway < 1 << 32
+    invariant every each, visit in visits { visit.is_true_of(round, order, each) }
+    invariant every done in at..visits.size {
+      rules.is_leeway(round, order, done, visits[done].leeway)
+    }
+
+    proof rules.leeway_from_next(round, order, at, leeway)
+    leeway = min(visits[at].slack, visits[at].wait + leeway)
+    visits[at].leeway = leeway
+  }
+
   late_stops = visits
     .filter(visit => visit.late > 0)
     .map(visit => LateStop { household: visit.household, minutes: visit.late })
 
-  Outcome { door_lateness, train_lateness, station_arrival, riding } =
-    Outcome.after(round, progress)
   Timetable { visits, late_stops, door_lateness, station_arrival, train_lateness, riding }
 }

@@ -11,11 +11,13 @@ pub data Ride {
   riding: Int,
 }
 
-pub fn ride(round: Round, order: [Size]) -> Ride {
+// The carrier is held up for `delay` minutes on the way to position `delayed_at`.
+pub fn ride(round: Round, order: [Size], delayed_at: Size = 0, delay: Int = 0) -> Ride {
   count = round.households.size
   var arrivals = List<Int>(), here = count, now = Int(round.start_time)
   var door_lateness = 0, riding = 0
-  for next in order + [count + 1] {
+  for at, next in order + [count + 1] {
+    if at == delayed_at { now += delay }
     minutes = round.travel[here * (count + 2) + next]
     (here, now, riding) = (next, now + minutes, riding + minutes)
     arrivals.push(now)

@@ -46,3 +46,23 @@ test "the timetable agrees with the plain model" (sample: Sample) {
   expect times.door_lateness == ride.door_lateness
   expect (times.train_lateness, times.riding) == (ride.train_lateness, ride.riding)
 }
+
+test "leeway is limited by later doors and the train, and a wait adds to it" {
+  households = [window(0, 50), window(6, 50), window(0, 9)]
+  relaxed = timetable_of(on_a_road([1, 2, 3, 0, 4], households), [0, 1, 2])
+  expect relaxed.visits.map(visit => visit.leeway) == [6, 6, 2]
+  hurried = timetable_of(on_a_road([1, 2, 3, 0, 4], households, train_time: 8), [0, 1, 2])
+  expect hurried.visits.map(visit => visit.leeway) == [4, 4, 0]
+}
+
+test "a delay of the leeway costs nothing, and a minute more does" (sample: Sample) {
+  (round, order) = sample.make()
+  for at, visit in timetable_of(round, order).visits {
+    costs = [0, visit.leeway, visit.leeway + 1].map(delay => {
+      ride = model.ride(round, order, at, delay)
+      ride.door_lateness + ride.train_lateness
+    })
+
+    expect costs[0] == costs[1] < costs[2]
+  }
+}

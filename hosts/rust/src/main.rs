@@ -75,7 +75,10 @@ fn print(title: &str, customers: &[Customer], timetable: &Timetable) {
     for visit in &timetable.visits {
         let Customer { name, address, .. } = customers[visit.household];
         let note = match visit.late {
-            0 => format!("wait {}, slack {}", visit.wait, visit.slack),
+            0 => format!(
+                "wait {}, slack {}, leeway {}",
+                visit.wait, visit.slack, visit.leeway
+            ),
             late => format!("{late} min LATE"),
         };
         println!("  {}  {name:<9} {address:<13} {note}", clock(visit.arrival));
