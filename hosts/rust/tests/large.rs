@@ -1,0 +1,116 @@
+//! Rounds of a real size and far beyond it, checked by riding them in Rust.
+//!
+//! To time another size, set STOPS and run these with `--nocapture`.
+
+use std::time::Instant;
+use stet_tiffin::{improve, Household, LateStop, Round, USUAL_LONGEST_RUN};
+
+struct Random(u64);
+
+impl Random {
+    fn below(&mut self, limit: usize) -> usize {
+        self.0 = self.0.wrapping_mul(6364136223846793005).wrapping_add(1);
+        (self.0 >> 33) as usize % limit
+    }
+}
+
+/// Returns a round on a grid of streets where riding west takes longer, and a shuffled order. It
+/// can be ridden on time: the windows are laid along a route that always takes the nearest door.
+fn solvable_round(seed: u64, stops: usize, window: u32) -> (Round, Vec<usize>) {
+    let mut random = Random(seed);
+    let side = (stops as f64).sqrt() as usize + 1;
+    let places: Vec<_> = (0..stops + 2)
+        .map(|_| (random.below(side), random.below(side)))
+        .collect();
+    let minutes = |from: usize, to: usize| {
+        let (a, b) = (places[from], places[to]);
+        (1 + a.0.abs_diff(b.0) + a.1.abs_diff(b.1) + usize::from(b.0 < a.0)) as u32
+    };
+
+    let mut households = vec![Household::with_defaults(0, 0); stops];
+    let mut left: Vec<usize> = (0..stops).collect();
+    let (mut order, mut here, mut now) = (Vec::new(), stops, window);
+    while let Some(nearest) = (0..left.len()).min_by_key(|&at| minutes(here, left[at])) {
+        let next = left.remove(nearest);
+        (here, now) = (next, now + minutes(here, next));
+        let ready = now - random.below(window as usize + 1) as u32;
+        households[next] = Household::with_defaults(ready, ready + window);
+        households[next].is_pinned = random.below(20) == 0;
+        order.push(next);
+    }
+
+    let slots: Vec<_> = (0..stops)
+        .filter(|&at| !households[order[at]].is_pinned)
+        .collect();
+    for slot in 1..slots.len() {
+        order.swap(slots[slot], slots[random.below(slot + 1)]);
+    }
+
+    let travel = (0..stops + 2).flat_map(|from| (0..stops + 2).map(move |to| minutes(from, to)));
+    let round = Round {
+        households,
+        travel: travel.collect(),
+        start_time: window,
+        train_time: now + minutes(here, stops + 1) + 5,
+    };
+    (round, order)
+}
+
+/// Returns the late stops, and the minutes by which the train is missed.
+fn ride(round: &Round, order: &[usize]) -> (Vec<LateStop>, i64) {
+    let leg = |from: usize, to: usize| i64::from(round.travel[from * (order.len() + 2) + to]);
+    let (mut late, mut here, mut now) = (Vec::new(), order.len(), i64::from(round.start_time));
+    for &household in order {
+        let door = round.households[household];
+        now += leg(here, household);
+        let minutes = now - i64::from(door.due);
+        if minutes > 0 {
+            late.push(LateStop { household, minutes });
+        }
+        (here, now) = (household, now.max(door.ready.into()));
+    }
+    now += leg(here, order.len() + 1);
+    (late, (now - i64::from(round.train_time)).max(0))
+}
+
+/// Improves an order, checks the spec's rules, and returns true if it ends up wholly on time.
+fn improve_and_check(round: &Round, given: &[usize]) -> bool {
+    let mut order = given.to_vec();
+    let timetable = improve(round, &mut order, USUAL_LONGEST_RUN).unwrap();
+    for (&before, &after) in given.iter().zip(&order) {
+        assert!(before == after || !round.households[before].is_pinned);
+    }
+
+    let total = |late: &[LateStop]| late.iter().map(|stop| stop.minutes).sum::<i64>();
+    let (before, after) = (ride(round, given), ride(round, &order));
+    assert!(total(&after.0) <= total(&before.0) && after.1 <= before.1);
+    assert_eq!((timetable.late_stops, timetable.train_lateness), after);
+
+    order.sort();
+    assert!(order.into_iter().eq(0..given.len()));
+    after == (vec![], 0)
+}
+
+#[test]
+fn most_shuffled_rounds_of_forty_tins_end_up_on_time() {
+    let rounds = (0..100).map(|seed| solvable_round(seed, 40, 5));
+    let on_time = rounds
+        .filter(|(round, order)| improve_and_check(round, order))
+        .count();
+    println!("{on_time} of 100 are on time");
+    assert!(on_time > 50);
+}
+
+#[test]
+fn a_very_long_round_keeps_the_rules() {
+    let stops = std::env::var("STOPS").map_or(200, |text| text.parse().unwrap());
+    for window in [5, 100_000] {
+        let (round, order) = solvable_round(1, stops, window);
+        let start = Instant::now();
+        improve_and_check(&round, &order);
+        println!(
+            "{stops} stops with {window} min windows: {:?}",
+            start.elapsed()
+        );
+    }
+}
