@@ -13,8 +13,12 @@ pub spec fn Move.fits(self, slot_count: Int) -> Bool {
   @size >= 1 and @from + @size <= slot_count and @to + @size <= slot_count
 }
 
+// The move changes the slots from `first` up to `end`.
+pub fn Move.first(self) -> Size { min(@from, @to) }
+pub fn Move.end(self) -> Int { max(@from, @to) + @size }
+
 // Returns the slot whose stop this move brings to `slot`.
-pub spec fn Move.source(self, slot: Int) -> Int {
+pub fn Move.source(self, slot: Size) -> Int {
   if @to <= slot < @to + @size {
     return @from + if @is_reversed { @to + @size - 1 - slot } else { slot - @to }
   }
@@ -50,7 +54,7 @@ pub fn Move.apply(self, edit order: [Size], slots: [Size]) {
 
   // Reversing the run together with the stops that it passes exchanges the two, and leaves each
   // backward.
-  reverse_slots(edit order, slots, min(@from, @to), max(@from, @to) + @size)
+  reverse_slots(edit order, slots, @first(), @end())
   if @from < @to {
     reverse_slots(edit order, slots, @from, @to)
   } else {

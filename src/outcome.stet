@@ -27,20 +27,6 @@ pub fn Outcome.after(round: Round, last: Progress) -> Outcome {
   }
 }
 
-pub fn Outcome.of(round: Round, order: [Size]) -> Outcome {
-  proved require round.fits(order)
-  claim result.is_true_of(round, order)
-
-  var progress = Progress.at_start(round)
-  for at, household in order {
-    invariant progress.legs == at, progress.follows(round, order)
-
-    progress = progress.collect(round, household)
-  }
-
-  Outcome.after(round, progress)
-}
-
 // The train is never traded for the doors, since missing it makes every lunch late.
 pub fn Outcome.beats(self, other: Outcome) -> Bool {
   @train_lateness <= other.train_lateness

@@ -37,7 +37,7 @@ pub fn Progress.arrival_at(self, round: Round, place: Size) -> Int {
 }
 
 // Rides to a household, and waits for its tin.
-pub fn Progress.collect(self, round: Round, household: Size) -> Progress {
+pub inline fn Progress.collect(self, round: Round, household: Size) -> Progress {
   proved require @legs < round.households.size, @place <= round.start()
   proved require household < round.households.size
 
@@ -50,4 +50,34 @@ pub fn Progress.collect(self, round: Round, household: Size) -> Progress {
     riding: @riding + (arrival - @time),
     lateness: @lateness + max(arrival - door.due, 0),
   }
+}
+
+// Returns where things stand at the start, and then after each stop.
+pub fn trail_of(round: Round, order: [Size]) -> List<Progress> {
+  proved require round.fits(order)
+  claim is_trail_of(result, round, order)
+
+  var trail: List<Progress> = [Progress.at_start(round)]
+  for at, household in order {
+    invariant trail.size == at + 1
+    invariant every legs, progress in trail {
+      progress.legs == legs and progress.follows(round, order)
+    }
+
+    trail.push(trail[at].collect(round, household))
+  }
+
+  trail
+}
+
+pub spec fn is_trail_of(trail: [Progress], round: Round, order: [Size]) -> Bool {
+  trail.size == order.size + 1
+    and every legs, progress in trail { progress.legs == legs and progress.follows(round, order) }
+}
+
+// True if, with the same stops left to make, this can't end in a better round than `other` does.
+pub fn Progress.is_no_better_than(self, other: Progress) -> Bool {
+  @place == other.place
+    and @time >= other.time
+    and (@lateness, @riding) >= (other.lateness, other.riding)
 }

@@ -2,6 +2,7 @@
 
 import ./moves { Move, are_slots_in, slots_of }
 import ./outcome { Outcome }
+import ./progress { Progress, is_trail_of, trail_of }
 import ./round { Round }
 import ./rules
 
@@ -17,12 +18,18 @@ pub spec fn is_improved(round: Round, given: [Size], order: [Size]) -> Bool {
 }
 
 // `order` is the best that has been found so far.
-type Search { round: read Round, slots: List<Size>, order: List<Size>, outcome: Outcome }
+type Search {
+  round: read Round,
+  slots: List<Size>,
+  order: List<Size>,
+  trail: List<Progress>,
+  outcome: Outcome,
+}
   claim @round.fits(@order), are_slots_in(@slots, @order.size)
   claim every at, household in @order {
     @slots.has(at) == not @round.households[household].is_pinned
   }
-  claim @outcome.is_true_of(@round, @order)
+  claim is_trail_of(@trail, @round, @order), @outcome.is_true_of(@round, @order)
   claim every method { @continues(old self) }
 
 // Returns an order that no move improves.
@@ -31,7 +38,9 @@ pub fn descend(round: Round, given: [Size], longest_run: RunLength) -> List<Size
   claim is_improved(round, given, result)
 
   slots = slots_of(round, given)
-  var search = Search { round, slots, order: given, outcome: Outcome.of(round, given) }
+  trail = trail_of(round, given)
+  outcome = Outcome.after(round, trail[given.size])
+  var search = Search { round, slots, order: given, trail, outcome }
   loop {
     invariant identical(search.round, round), is_improved(round, given, search.order)
     decreases (search.outcome.door_lateness, search.outcome.station_arrival, search.outcome.riding)
@@ -69,8 +78,35 @@ spec fn Search.continues(self, earlier: Search) -> Bool {
 fn Search.keep_if_better(edit self, move: Move) {
   proved require move.fits(@slots.size)
 
+  if not @would_help(move) { return }
+
   var order = copy @order
   move.apply(edit order, @slots)
-  outcome = Outcome.of(@round, order)
-  if outcome.beats(@outcome) { (@order, @outcome) = (order, outcome) }
+  trail = trail_of(@round, order)
+  outcome = Outcome.after(@round, trail[order.size])
+  if outcome.beats(@outcome) { (@order, @trail, @outcome) = (order, trail, outcome) }
+}
+
+// Rides the round that a move would make, without making it. It starts at the first stop that
+// changes, and gives up as soon as the move is sure not to help.
+fn Search.would_help(self, move: Move) -> Bool {
+  proved require move.fits(@slots.size)
+
+  var slot = move.first(), progress = @trail[@slots[slot]]
+  for at in @slots[move.first()]..@order.size {
+    invariant progress.legs == at, progress.place <= @round.start(), slot <= move.end()
+
+    var household = @order[at]
+    if slot == move.end() {
+      if progress.is_no_better_than(@trail[at]) { return false }
+    } else if @slots[slot] == at {
+      household = @order[@slots[move.source(slot)]]
+      slot += 1
+    }
+
+    progress = progress.collect(@round, household)
+    if progress.lateness > @outcome.door_lateness { return false }
+  }
+
+  Outcome.after(@round, progress).beats(@outcome)
 }

@@ -94,3 +94,8 @@ test "by the plain model, the rules hold and no move is left" (sample: Sample, r
     expect not model.ride(round, model.moved(round, order, move)).is_better(after)
   }
 }
+
+test "giving up on moves early changes no answer" (sample: Sample, run: RunLength) {
+  (round, given) = sample.make()
+  expect improved(round, given, run) == model.improved(round, given, run)
+}

@@ -66,3 +66,17 @@ pub fn Ride.is_better(self, other: Ride) -> Bool {
   saved = other.arrivals[station] - @arrivals[station]
   saved > 0 or (saved == 0 and @riding < other.riding)
 }
+
+// Makes each move on a copy, and rides the whole of it.
+pub fn improved(round: Round, given: [Size], longest_run: Size) -> List<Size> {
+  var order = copy given
+  loop {
+    before = order
+    for move in all_moves(round, longest_run) {
+      trial = moved(round, order, move)
+      if ride(round, trial).is_better(ride(round, order)) { order = trial }
+    }
+
+    if order == before { return order }
+  }
+}
