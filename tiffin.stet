@@ -2,6 +2,7 @@
 
 must not panic
 
+import ./src/moves
 import ./src/round { BadOrder, Round }
 import ./src/rules
 import ./src/search { RunLength }
@@ -28,6 +29,12 @@ export fn improve(round: Round, edit order: [Size], longest_run: RunLength) -> T
 
   // The carrier isn't given a new order for nothing.
   claim order == old order or rules.is_better(round, order, old order)
+
+  // No move that would improve it is left.
+  claim if succeeds {
+    search.is_settled(round, order, moves.slots_of(round, old order), longest_run)
+  }
+
   claim if succeeds { result.is_true_of(round, order) }
 
   round.check_order(order)

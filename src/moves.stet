@@ -19,12 +19,45 @@ pub fn Move.end(self) -> Int { max(@from, @to) + @size }
 
 // Returns the slot whose stop this move brings to `slot`.
 pub fn Move.source(self, slot: Size) -> Int {
+  claim result == @origin(slot)
+
   if @to <= slot < @to + @size {
     return @from + if @is_reversed { @to + @size - 1 - slot } else { slot - @to }
   }
 
   if @from <= slot < @to { return slot + @size }
   if @to + @size <= slot < @from + @size { slot - @size } else { slot }
+}
+
+// What a move means: the run fills its new slots, and the other stops keep their order around it.
+pub spec fn Move.origin(self, slot: Int) -> Int {
+  in_run = slot - @to
+  if 0 <= in_run < @size {
+    return @from + if @is_reversed { @size - 1 - in_run } else { in_run }
+  }
+
+  among_others = if slot < @to { slot } else { slot - @size }
+  if among_others < @from { among_others } else { among_others + @size }
+}
+
+// The order that this move makes.
+pub spec fn Move.applied(self, order: [Size], slots: [Size]) -> [Size] {
+  opaque
+
+  claim result.size == order.size
+
+  range_list(0, order.size).map(at => {
+    from = if slots.find(at) is some(slot) { slots.get(@origin(slot)) else at } else { at }
+    order.get(from) else 0
+  })
+}
+
+pub proof fn Move.describe(self, order: [Size], slots: [Size]) {
+  require are_slots_in(slots, order.size), @fits(slots.size)
+
+  spec after = @applied(order, slots)
+  claim every at in 0..order.size { slots.has(at) or after[at] == order[at] }
+  claim every slot, at in slots { after[at] == order[slots[@origin(slot)]] }
 }
 
 pub spec fn are_slots_in(slots: [Size], stop_count: Int) -> Bool {
@@ -50,7 +83,8 @@ pub fn Move.apply(self, edit order: [Size], slots: [Size]) {
   proved require are_slots_in(slots, order.size), @fits(slots.size)
   claim is_permutation(order, old order)
   claim every at in 0..order.size { slots.has(at) or order[at] == (old order)[at] }
-  claim every slot, at in slots { order[at] == (old order)[slots[@source(slot)]] }
+  claim every slot, at in slots { order[at] == (old order)[slots[@origin(slot)]] }
+  claim order == @applied(old order, slots) by { @describe(old order, slots) }
 
   // Reversing the run together with the stops that it passes exchanges the two, and leaves each
   // backward.

@@ -1,6 +1,8 @@
 // The terms that the claims use, written from SPEC.md. None of this is built, and it calls none of
 // the library's code, so that one slip can't change both.
 
+part lemmas
+
 import ./round { Round }
 
 pub spec fn visits_each_once(round: Round, order: [Size]) -> Bool {
@@ -106,45 +108,4 @@ pub spec fn merits(round: Round, order: [Size]) -> (Int, Int, Int) {
 pub spec fn is_better(round: Round, order: [Size], other: [Size]) -> Bool {
   train_lateness(round, order) <= train_lateness(round, other)
     and merits(round, order) < merits(round, other)
-}
-
-pub proof fn on_time_is_no_lateness(round: Round, order: [Size]) {
-  claim meets_every_window(round, order) == (door_lateness(round, order) <= 0)
-
-  prove every count in 0..=order.size {
-    (lateness_before(round, order, count) <= 0)
-      == every at in 0..count { minutes_late(round, order, at) == 0 }
-  }
-}
-
-pub proof fn earlier_is_harmless(round: Round, order: [Size], at: Int, time: Int, later: Int) {
-  claim if time <= later and is_harmless(round, order, at, later) {
-    is_harmless(round, order, at, time)
-  }
-
-  decreases max(order.size - at, 0)
-
-  if at < order.size {
-    ready = ready_at(round, order, at)
-    minutes = leg(round, order, at + 1)
-    earlier_is_harmless(
-      round,
-      order,
-      at + 1,
-      max(time, ready) + minutes,
-      max(later, ready) + minutes,
-    )
-  }
-}
-
-pub proof fn leeway_from_next(round: Round, order: [Size], at: Int, next: Int) {
-  require 0 <= at < order.size, is_leeway(round, order, at + 1, next)
-
-  spec arrives = arrival(round, order, at)
-  spec slack = max(due_at(round, order, at) - arrives, 0)
-  spec minutes = min(slack, departure(round, order, at) - arrives + next)
-  claim is_leeway(round, order, at, minutes)
-
-  next_time = max(arrives + minutes, ready_at(round, order, at)) + leg(round, order, at + 1)
-  earlier_is_harmless(round, order, at + 1, next_time, arrival(round, order, at + 1) + next)
 }

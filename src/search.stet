@@ -17,6 +17,18 @@ pub spec fn is_improved(round: Round, given: [Size], order: [Size]) -> Bool {
     and (order == given or rules.is_better(round, order, given))
 }
 
+spec fn helps(round: Round, order: [Size], slots: [Size], move: Move) -> Bool {
+  opaque
+
+  rules.is_better(round, move.applied(order, slots), order)
+}
+
+pub spec fn is_settled(round: Round, order: [Size], slots: [Size], longest_run: Int) -> Bool {
+  every move: Move {
+    if move.fits(slots.size) and move.size <= longest_run { not helps(round, order, slots, move) }
+  }
+}
+
 // `order` is the best that has been found so far.
 type Search {
   round: read Round,
@@ -36,13 +48,16 @@ type Search {
 pub fn descend(round: Round, given: [Size], longest_run: RunLength) -> List<Size> {
   proved require round.fits(given)
   claim is_improved(round, given, result)
+  claim is_settled(round, result, slots_of(round, given), longest_run)
 
   slots = slots_of(round, given)
   trail = trail_of(round, given)
   outcome = Outcome.after(round, trail[given.size])
   var search = Search { round, slots, order: given, trail, outcome }
   loop {
-    invariant identical(search.round, round), is_improved(round, given, search.order)
+    invariant identical(search.round, round),
+      search.slots == slots_of(round, given),
+      is_improved(round, given, search.order)
     decreases (search.outcome.door_lateness, search.outcome.station_arrival, search.outcome.riding)
 
     before = search.outcome
@@ -53,18 +68,36 @@ pub fn descend(round: Round, given: [Size], longest_run: RunLength) -> List<Size
 
 // Tries each move once.
 fn Search.sweep(edit self, longest_run: RunLength) {
+  claim @has_ruled_out(old self, longest_run, (@slots.size, 0, 0))
+
   for from in 0..@slots.size {
-    invariant @continues(old self)
+    invariant @continues(old self), @has_ruled_out(old self, longest_run, (from, 0, 0))
 
-    for size in 1..=min(longest_run, @slots.size - from) {
-      invariant @continues(old self)
+    for size in 1..min(longest_run, @slots.size - from) + 1 {
+      invariant @continues(old self), @has_ruled_out(old self, longest_run, (from, size, 0))
 
-      for to in 0..=@slots.size - size {
-        invariant @continues(old self)
+      for to in 0..@slots.size - size + 1 {
+        invariant @continues(old self), @has_ruled_out(old self, longest_run, (from, size, to))
 
-        @keep_if_better(Move { from, size, to, is_reversed: false })
-        @keep_if_better(Move { from, size, to, is_reversed: true })
+        @make_if_better(Move { from, size, to, is_reversed: false })
+        @make_if_better(Move { from, size, to, is_reversed: true })
       }
+    }
+  }
+}
+
+// True if the order has improved since `earlier`, or else none of the moves before `next` helps.
+spec fn Search.has_ruled_out(
+  self,
+  earlier: Search,
+  longest_run: Int,
+  next: (Int, Int, Int),
+) -> Bool {
+  rules.is_better(@round, @order, earlier.order) or every move: Move {
+    if move.fits(@slots.size)
+        and move.size <= longest_run
+        and (move.from, move.size, move.to) < next {
+      not helps(earlier.round, earlier.order, earlier.slots, move)
     }
   }
 }
@@ -75,38 +108,57 @@ spec fn Search.continues(self, earlier: Search) -> Bool {
     and is_improved(@round, earlier.order, @order)
 }
 
-fn Search.keep_if_better(edit self, move: Move) {
+fn Search.make_if_better(edit self, move: Move) {
   proved require move.fits(@slots.size)
+  claim rules.is_better(@round, @order, old @order) == helps(@round, old @order, @slots, move)
 
   if not @would_help(move) { return }
 
-  var order = copy @order
-  move.apply(edit order, @slots)
-  trail = trail_of(@round, order)
-  outcome = Outcome.after(@round, trail[order.size])
-  if outcome.beats(@outcome) { (@order, @trail, @outcome) = (order, trail, outcome) }
+  move.apply(edit @order, @slots)
+  @trail = trail_of(@round, @order)
+  @outcome = Outcome.after(@round, @trail[@order.size])
 }
 
 // Rides the round that a move would make, without making it. It starts at the first stop that
 // changes, and gives up as soon as the move is sure not to help.
 fn Search.would_help(self, move: Move) -> Bool {
   proved require move.fits(@slots.size)
+  claim result == helps(@round, @order, @slots, move)
+
+  spec moved = move.applied(@order, @slots)
+  proof move.describe(@order, @slots)
+  prove helps(@round, @order, @slots, move) == rules.is_better(@round, moved, @order)
+  prove every at in 0..@slots[move.first()] { moved[at] == @order[at] }
+  prove every at in @slots[move.end() - 1] + 1..@order.size { moved[at] == @order[at] }
+  proof rules.same_start(@round, moved, @order, @slots[move.first()])
 
   var slot = move.first(), progress = @trail[@slots[slot]]
   for at in @slots[move.first()]..@order.size {
-    invariant progress.legs == at, progress.place <= @round.start(), slot <= move.end()
+    invariant progress.legs == at,
+      progress.place <= @round.start(),
+      move.first() <= slot <= move.end()
+    invariant progress.follows(@round, moved)
+    invariant if slot < move.end() { at <= @slots[slot] }
+    invariant every done in 0..slot { @slots[done] < at }
 
     var household = @order[at]
     if slot == move.end() {
-      if progress.is_no_better_than(@trail[at]) { return false }
+      if progress.is_no_better_than(@trail[at]) {
+        proof rules.same_finish(@round, moved, @order, at)
+        return false
+      }
     } else if @slots[slot] == at {
       household = @order[@slots[move.source(slot)]]
       slot += 1
     }
 
+    prove household == moved[at]
+    proof rules.lateness_only_grows(@round, moved, at + 1)
     progress = progress.collect(@round, household)
     if progress.lateness > @outcome.door_lateness { return false }
   }
 
-  Outcome.after(@round, progress).beats(@outcome)
+  outcome = Outcome.after(@round, progress)
+  prove outcome.is_true_of(@round, moved)
+  outcome.beats(@outcome)
 }

@@ -1,0 +1,73 @@
+// Facts about the terms in rules.stet that take an induction.
+
+part of rules
+
+pub proof fn on_time_is_no_lateness(round: Round, order: [Size]) {
+  claim meets_every_window(round, order) == (door_lateness(round, order) <= 0)
+
+  prove every count in 0..=order.size {
+    (lateness_before(round, order, count) <= 0)
+      == every at in 0..count { minutes_late(round, order, at) == 0 }
+  }
+}
+
+pub proof fn earlier_is_harmless(round: Round, order: [Size], at: Int, time: Int, later: Int) {
+  claim if time <= later and is_harmless(round, order, at, later) {
+    is_harmless(round, order, at, time)
+  }
+
+  decreases max(order.size - at, 0)
+
+  if at < order.size {
+    ready = ready_at(round, order, at)
+    minutes = leg(round, order, at + 1)
+    earlier_is_harmless(
+      round,
+      order,
+      at + 1,
+      max(time, ready) + minutes,
+      max(later, ready) + minutes,
+    )
+  }
+}
+
+pub proof fn leeway_from_next(round: Round, order: [Size], at: Int, next: Int) {
+  require 0 <= at < order.size, is_leeway(round, order, at + 1, next)
+
+  spec arrives = arrival(round, order, at)
+  spec slack = max(due_at(round, order, at) - arrives, 0)
+  spec minutes = min(slack, departure(round, order, at) - arrives + next)
+  claim is_leeway(round, order, at, minutes)
+
+  next_time = max(arrives + minutes, ready_at(round, order, at)) + leg(round, order, at + 1)
+  earlier_is_harmless(round, order, at + 1, next_time, arrival(round, order, at + 1) + next)
+}
+
+pub proof fn same_start(round: Round, a: [Size], b: [Size], count: Int) {
+  require 0 <= count <= a.size, a.size == b.size, every at in 0..count { a[at] == b[at] }
+  claim departure(round, a, count - 1) == departure(round, b, count - 1)
+  claim lateness_before(round, a, count) == lateness_before(round, b, count)
+  claim riding_before(round, a, count) == riding_before(round, b, count)
+
+  if count > 0 { same_start(round, a, b, count - 1) }
+}
+
+// With the same stops left, leaving later can't make the rest of the round go better.
+pub proof fn same_finish(round: Round, a: [Size], b: [Size], count: Int) {
+  require 0 <= count <= a.size, a.size == b.size, every at in count..a.size { a[at] == b[at] }
+  require place_at(round, a, count - 1) == place_at(round, b, count - 1)
+  require departure(round, a, count - 1) >= departure(round, b, count - 1)
+  claim arrival(round, a, a.size) >= arrival(round, b, b.size)
+  claim door_lateness(round, a) - lateness_before(round, a, count)
+    >= door_lateness(round, b) - lateness_before(round, b, count)
+  claim riding(round, a) - riding_before(round, a, count)
+    == riding(round, b) - riding_before(round, b, count)
+  decreases a.size - count
+
+  if count < a.size { same_finish(round, a, b, count + 1) }
+}
+
+pub proof fn lateness_only_grows(round: Round, order: [Size], count: Int) {
+  require 0 <= count <= order.size
+  claim lateness_before(round, order, count) <= door_lateness(round, order)
+}
