@@ -39,6 +39,8 @@ export fn improve(round: Round, edit order: [Size], longest_run: RunLength) -> T
 
   round.check_order(order)
   improved = search.descend(round, order, longest_run)
+
+  // A round meets every window exactly when its doors' lateness is 0, and that total hasn't grown.
   proof rules.on_time_is_no_lateness(round, order)
   proof rules.on_time_is_no_lateness(round, improved)
   order.copy_from(improved)

@@ -4,11 +4,6 @@ part of rules
 
 pub proof fn on_time_is_no_lateness(round: Round, order: [Size]) {
   claim meets_every_window(round, order) == (door_lateness(round, order) <= 0)
-
-  prove every count in 0..=order.size {
-    (lateness_before(round, order, count) <= 0)
-      == every at in 0..count { minutes_late(round, order, at) == 0 }
-  }
 }
 
 pub proof fn earlier_is_harmless(round: Round, order: [Size], at: Int, time: Int, later: Int) {

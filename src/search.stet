@@ -71,11 +71,7 @@ fn Search.sweep(edit self, longest_run: RunLength) {
   claim @has_ruled_out(old self, longest_run, (@slots.size, 0, 0))
 
   for from in 0..@slots.size {
-    invariant @continues(old self), @has_ruled_out(old self, longest_run, (from, 0, 0))
-
     for size in 1..min(longest_run, @slots.size - from) + 1 {
-      invariant @continues(old self), @has_ruled_out(old self, longest_run, (from, size, 0))
-
       for to in 0..@slots.size - size + 1 {
         invariant @continues(old self), @has_ruled_out(old self, longest_run, (from, size, to))
 
