@@ -11,7 +11,7 @@
 3. A round that met every window and the train still does afterward.
 4. Total lateness never increases, and a train that was caught is never missed.
 5. The timetable is true: arrivals follow the one-way travel times and the waits for tins, and every late stop is reported with its exact minutes.
-6. A call that's refused leaves the order as it was.
+6. A call that's refused leaves the order as it was, and a household that it names really is unknown, repeated or missing.
 7. The search ends, and only when no move that it knows would improve the round.
 
 ## Other rules that a user would notice
@@ -21,3 +21,4 @@
 - Handing over a tin and boarding the train take no time of their own. A planner adds them to the travel times.
 - Travel times are used as given. They needn't be symmetric or shortest paths.
 - Only the doors' total is protected, so in a round that was already late, one household may become later if others gain at least as much.
+- If an order has several faults, the refusal names the first unknown or repeated number in it, or else the lowest one that's missing.

@@ -18,6 +18,7 @@ export fn improve(round: Round, edit order: [Size], longest_run: RunLength) -> T
   claim terminates
   claim succeeds == rules.visits_each_once(round, old order)
   claim if fails { order == old order }
+  claim if fails fault { rules.has_fault(round, old order, fault) }
   claim if succeeds { rules.visits_each_once(round, order) }
   claim rules.keeps_pins(round, old order, order)
 
@@ -50,6 +51,7 @@ export fn improve(round: Round, edit order: [Size], longest_run: RunLength) -> T
 // Returns the timetable of an order as it stands. The order lists each household's number once.
 export fn timetable_of(round: Round, order: [Size]) -> Timetable fails BadOrder {
   claim succeeds == rules.visits_each_once(round, order)
+  claim if fails fault { rules.has_fault(round, order, fault) }
   claim if succeeds { result.is_true_of(round, order) }
 
   round.check_order(order)

@@ -59,6 +59,7 @@ BadOrder is Shown {
 pub fn Round.check_order(self, order: [Size]) fails BadOrder {
   claim succeeds == rules.visits_each_once(self, order)
   claim if succeeds { @fits(order) }
+  claim if fails fault { rules.has_fault(self, order, fault) }
 
   var is_seen = List.filled(@households.size, false)
   for at, household in order {

@@ -3,11 +3,21 @@
 
 part lemmas
 
-import ./round { Round }
+import ./round { BadOrder, Round }
 
 pub spec fn visits_each_once(round: Round, order: [Size]) -> Bool {
   (every household in order { household < round.households.size })
     and every household in 0..round.households.size { order.count(each => each == household) == 1 }
+}
+
+// True if the household that a refusal names really is unknown, repeated or missing.
+pub spec fn has_fault(round: Round, order: [Size], fault: BadOrder) -> Bool {
+  match fault {
+    :unknown(household) => household >= round.households.size and order.has(household)
+    :repeated(household) =>
+      household < round.households.size and order.count(each => each == household) > 1
+    :missing(household) => household < round.households.size and not order.has(household)
+  }
 }
 
 // Position 0 is the first stop. The start comes before it, and the station after the last.

@@ -1,6 +1,6 @@
 import ./model
 import ./samples { Sample, on_a_road, window }
-import /src/round { Round }
+import /src/round { BadOrder, Round }
 import /src/timetable { LateStop }
 import /tiffin { timetable_of }
 
@@ -35,6 +35,21 @@ test "an order has to list each household once" {
   expect timetable_of(round, [1, 1]) fails :repeated(1)
   expect timetable_of(round, [0, 1, 0]) fails :repeated(0)
   expect timetable_of(round, [0]) fails :missing(1)
+}
+
+test "of several faults, a refusal names the first in the order, or else the lowest one missing" {
+  round = on_a_road([1, 2, 3, 0, 4], [window(0, 9); 3])
+  expect timetable_of(round, [2, 7, 2]) fails :unknown(7)
+  expect timetable_of(round, [2, 2, 7]) fails :repeated(2)
+  expect timetable_of(round, [0, 1, 1, 0]) fails :repeated(1)
+  expect timetable_of(round, [1]) fails :missing(0)
+  expect timetable_of(round, []) fails :missing(0)
+}
+
+test "a refusal's message says what's wrong with which household" {
+  expect "{BadOrder.unknown(7)}" == "there is no household 7"
+  expect "{BadOrder.repeated(2)}" == "household 2 is in the order more than once"
+  expect "{BadOrder.missing(1)}" == "household 1 isn't in the order"
 }
 
 test "the timetable agrees with the plain model" (sample: Sample) {
