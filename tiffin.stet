@@ -36,7 +36,7 @@ export fn improve(round: Round, edit order: [Size], longest_run: RunLength) -> T
     search.is_settled(round, order, moves.slots_of(round, old order), longest_run)
   }
 
-  claim if succeeds { result.is_true_of(round, order) }
+  claim if succeeds { rules.is_timetable(round, order, result) }
 
   round.check_order(order)
   improved = search.descend(round, order, longest_run)
@@ -52,7 +52,7 @@ export fn improve(round: Round, edit order: [Size], longest_run: RunLength) -> T
 export fn timetable_of(round: Round, order: [Size]) -> Timetable fails BadOrder {
   claim succeeds == rules.visits_each_once(round, order)
   claim if fails fault { rules.has_fault(round, order, fault) }
-  claim if succeeds { result.is_true_of(round, order) }
+  claim if succeeds { rules.is_timetable(round, order, result) }
 
   round.check_order(order)
   Timetable.of(round, order)

@@ -4,6 +4,7 @@
 part lemmas
 
 import ./round { BadOrder, Round }
+import ./timetable { LateStop, Timetable, Visit }
 
 pub spec fn visits_each_once(round: Round, order: [Size]) -> Bool {
   (every household in order { household < round.households.size })
@@ -94,6 +95,29 @@ pub spec fn is_leeway(round: Round, order: [Size], at: Int, minutes: Int) -> Boo
   minutes >= 0
     and is_harmless(round, order, at, latest)
     and not is_harmless(round, order, at, latest + 1)
+}
+
+// Covers all of a visit but its leeway, which depends on the stops after it.
+pub spec fn is_visit(round: Round, order: [Size], at: Int, visit: Visit) -> Bool {
+  visit.household == place_at(round, order, at)
+    and visit.arrival == arrival(round, order, at)
+    and visit.wait == departure(round, order, at) - visit.arrival
+    and visit.slack == max(due_at(round, order, at) - visit.arrival, 0)
+    and visit.late == minutes_late(round, order, at)
+}
+
+// True if every number in the timetable is exact for this order.
+pub spec fn is_timetable(round: Round, order: [Size], times: Timetable) -> Bool {
+  times.visits.size == order.size
+    and (every at, visit in times.visits { is_visit(round, order, at, visit) })
+    and (every at, visit in times.visits { is_leeway(round, order, at, visit.leeway) })
+    and times.late_stops == times.visits
+      .filter(visit => visit.late > 0)
+      .map(visit => LateStop { household: visit.household, minutes: visit.late })
+    and times.door_lateness == door_lateness(round, order)
+    and times.station_arrival == arrival(round, order, order.size)
+    and times.train_lateness == train_lateness(round, order)
+    and times.riding == riding(round, order)
 }
 
 pub spec fn keeps_pins(round: Round, before: [Size], after: [Size]) -> Bool {

@@ -36,35 +36,14 @@ pub data Timetable {
   riding: Int,
 }
 
-spec fn Visit.is_true_of(self, round: Round, order: [Size], at: Int) -> Bool {
-  @household == rules.place_at(round, order, at)
-    and @arrival == rules.arrival(round, order, at)
-    and @wait == rules.departure(round, order, at) - @arrival
-    and @slack == max(rules.due_at(round, order, at) - @arrival, 0)
-    and @late == rules.minutes_late(round, order, at)
-}
-
-pub spec fn Timetable.is_true_of(self, round: Round, order: [Size]) -> Bool {
-  @visits.size == order.size
-    and (every at, visit in @visits { visit.is_true_of(round, order, at) })
-    and (every at, visit in @visits { rules.is_leeway(round, order, at, visit.leeway) })
-    and @late_stops == @visits
-      .filter(visit => visit.late > 0)
-      .map(visit => LateStop { household: visit.household, minutes: visit.late })
-    and @door_lateness == rules.door_lateness(round, order)
-    and @station_arrival == rules.arrival(round, order, order.size)
-    and @train_lateness == rules.train_lateness(round, order)
-    and @riding == rules.riding(round, order)
-}
-
 pub fn Timetable.of(round: Round, order: [Size]) -> Timetable {
   proved require round.fits(order)
-  claim result.is_true_of(round, order)
+  claim rules.is_timetable(round, order, result)
 
   var visits = List<Visit>(), progress = Progress.at_start(round)
   for at, household in order {
     invariant progress.legs == at, progress.follows(round, order), visits.size == at
-    invariant every done, visit in visits { visit.is_true_of(round, order, done) }
+    invariant every done, visit in visits { rules.is_visit(round, order, done, visit) }
 
     arrival = progress.arrival_at(round, household)
     progress = progress.collect(round, household)
@@ -80,7 +59,7 @@ pub fn Timetable.of(round: Round, order: [Size]) -> Timetable {
   var leeway = max(round.train_time - station_arrival, 0)
   for at in reverse 0..visits.size {
     invariant visits.size == order.size, rules.is_leeway(round, order, at, leeway), leeway < 1 << 32
-    invariant every each, visit in visits { visit.is_true_of(round, order, each) }
+    invariant every each, visit in visits { rules.is_visit(round, order, each, visit) }
     invariant every done in at..visits.size {
       rules.is_leeway(round, order, done, visits[done].leeway)
     }
