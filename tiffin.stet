@@ -2,7 +2,6 @@
 
 must not panic
 
-import ./src/moves
 import ./src/round { BadOrder, Round }
 import ./src/rules
 import ./src/search { RunLength }
@@ -32,9 +31,7 @@ export fn improve(round: Round, edit order: [Size], longest_run: RunLength) -> T
   claim order == old order or rules.is_better(round, order, old order)
 
   // No move that would improve it is left.
-  claim if succeeds {
-    search.is_settled(round, order, moves.slots_of(round, old order), longest_run)
-  }
+  claim if succeeds { rules.is_settled(round, order, longest_run) }
 
   claim if succeeds { rules.is_timetable(round, order, result) }
 

@@ -66,3 +66,63 @@ pub proof fn lateness_only_grows(round: Round, order: [Size], count: Int) {
   require 0 <= count <= order.size
   claim lateness_before(round, order, count) <= door_lateness(round, order)
 }
+
+pub proof fn Move.describe(self, order: [Size], slots: [Int]) {
+  require are_slots_in(slots, order.size), @fits(slots.size)
+
+  spec after = @applied(order, slots)
+  claim every at in 0..order.size { slots.has(at) or after[at] == order[at] }
+  claim every slot, at in slots { after[at] == order[slots[@origin(slot)]] }
+}
+
+pub spec fn are_slots_in(slots: [Int], stop_count: Int) -> Bool {
+  (every at in slots { 0 <= at < stop_count }) and every b in 0..slots.size {
+    every a in 0..b { slots[a] < slots[b] }
+  }
+}
+
+pub proof fn same_slots(round: Round, a: [Size], b: [Size]) {
+  require a.size == b.size
+  require every at in 0..a.size { is_pinned(round, a[at]) == is_pinned(round, b[at]) }
+  claim slots_of(round, a) == slots_of(round, b)
+
+  // The prover can find this by itself, but only after a long search.
+  filter_same(
+    range_list(0, a.size),
+    at => not is_pinned(round, a.get(at) else 0),
+    at => not is_pinned(round, b.get(at) else 0),
+  )
+}
+
+// `is_settled`, for just the moves whose (from, size, to) comes before `next`.
+pub spec fn none_helps_before(
+  round: Round,
+  order: [Size],
+  slots: [Int],
+  longest_run: Int,
+  next: (Int, Int, Int),
+) -> Bool {
+  every move: Move {
+    if move.fits(slots.size)
+        and move.size <= longest_run
+        and (move.from, move.size, move.to) < next {
+      not helps(round, order, slots, move)
+    }
+  }
+}
+
+pub proof fn rule_out(
+  round: Round,
+  order: [Size],
+  slots: [Int],
+  longest_run: Int,
+  from: Int,
+  size: Int,
+  to: Int,
+) {
+  claim if none_helps_before(round, order, slots, longest_run, (from, size, to))
+      and not helps(round, order, slots, Move { from, size, to, is_reversed: false })
+      and not helps(round, order, slots, Move { from, size, to, is_reversed: true }) {
+    none_helps_before(round, order, slots, longest_run, (from, size, to + 1))
+  }
+}

@@ -4,13 +4,15 @@
 // it counts in those, so stops can pass a pinned one without shifting it.
 
 import ./round { Round }
+import ./rules { are_slots_in }
 
 // Takes out the run of `size` stops that begins at slot `from`, and puts it back to begin at `to`.
 // A plain reversal has `to == from`.
 pub data Move { from: Size, size: Size, to: Size, is_reversed: Bool }
 
-pub spec fn Move.fits(self, slot_count: Int) -> Bool {
-  @size >= 1 and @from + @size <= slot_count and @to + @size <= slot_count
+// The same move, in the claims' terms.
+pub spec fn Move.meaning(self) -> rules.Move {
+  rules.Move { from: @from, size: @size, to: @to, is_reversed: @is_reversed }
 }
 
 // The move changes the slots from `first` up to `end`.
@@ -19,7 +21,7 @@ pub fn Move.end(self) -> Int { max(@from, @to) + @size }
 
 // Returns the slot whose stop this move brings to `slot`.
 pub fn Move.source(self, slot: Size) -> Int {
-  claim result == @origin(slot)
+  claim result == @meaning().origin(slot)
 
   if @to <= slot < @to + @size {
     return @from + if @is_reversed { @to + @size - 1 - slot } else { slot - @to }
@@ -29,45 +31,9 @@ pub fn Move.source(self, slot: Size) -> Int {
   if @to + @size <= slot < @from + @size { slot - @size } else { slot }
 }
 
-// What a move means: the run fills its new slots, and the other stops keep their order around it.
-pub spec fn Move.origin(self, slot: Int) -> Int {
-  in_run = slot - @to
-  if 0 <= in_run < @size {
-    return @from + if @is_reversed { @size - 1 - in_run } else { in_run }
-  }
-
-  among_others = if slot < @to { slot } else { slot - @size }
-  if among_others < @from { among_others } else { among_others + @size }
-}
-
-// The order that this move makes.
-pub spec fn Move.applied(self, order: [Size], slots: [Size]) -> [Size] {
-  opaque
-
-  claim result.size == order.size
-
-  range_list(0, order.size).map(at => {
-    from = if slots.find(at) is some(slot) { slots.get(@origin(slot)) else at } else { at }
-    order.get(from) else 0
-  })
-}
-
-pub proof fn Move.describe(self, order: [Size], slots: [Size]) {
-  require are_slots_in(slots, order.size), @fits(slots.size)
-
-  spec after = @applied(order, slots)
-  claim every at in 0..order.size { slots.has(at) or after[at] == order[at] }
-  claim every slot, at in slots { after[at] == order[slots[@origin(slot)]] }
-}
-
-pub spec fn are_slots_in(slots: [Size], stop_count: Int) -> Bool {
-  (every at in slots { at < stop_count }) and every b in 0..slots.size {
-    every a in 0..b { slots[a] < slots[b] }
-  }
-}
-
 pub fn slots_of(round: Round, order: [Size]) -> List<Size> {
   proved require round.fits(order)
+  claim result == rules.slots_of(round, order)
   claim are_slots_in(result, order.size)
   claim every at, household in order { result.has(at) == not round.households[household].is_pinned }
 
@@ -80,11 +46,11 @@ pub fn slots_of(round: Round, order: [Size]) -> List<Size> {
 }
 
 pub fn Move.apply(self, edit order: [Size], slots: [Size]) {
-  proved require are_slots_in(slots, order.size), @fits(slots.size)
+  proved require are_slots_in(slots, order.size), @meaning().fits(slots.size)
   claim is_permutation(order, old order)
   claim every at in 0..order.size { slots.has(at) or order[at] == (old order)[at] }
-  claim every slot, at in slots { order[at] == (old order)[slots[@origin(slot)]] }
-  claim order == @applied(old order, slots) by { @describe(old order, slots) }
+  claim every slot, at in slots { order[at] == (old order)[slots[@meaning().origin(slot)]] }
+  claim order == @meaning().applied(old order, slots) by { @meaning().describe(old order, slots) }
 
   // Reversing the run together with the stops that it passes exchanges the two, and leaves each
   // backward.

@@ -67,6 +67,10 @@ pub fn Round.check_order(self, order: [Size]) fails BadOrder {
     invariant is_seen.count(seen => seen) == at
 
     if household >= is_seen.size { fail :unknown(household) }
+
+    // A household that was seen is counted both before this position and at it.
+    proof count_join(order[..at], order[at..], each => each == household)
+    prove order[at..].count(each => each == household) >= 1
     if is_seen[household] { fail :repeated(household) }
     is_seen[household] = true
   }

@@ -120,9 +120,13 @@ pub spec fn is_timetable(round: Round, order: [Size], times: Timetable) -> Bool 
     and times.riding == riding(round, order)
 }
 
+pub spec fn is_pinned(round: Round, household: Int) -> Bool {
+  round.households.get(household)?.is_pinned else false
+}
+
 pub spec fn keeps_pins(round: Round, before: [Size], after: [Size]) -> Bool {
   after.size == before.size and every at, household in before {
-    if round.households.get(household)?.is_pinned else false { after[at] == household }
+    if is_pinned(round, household) { after[at] == household }
   }
 }
 
@@ -142,4 +146,54 @@ pub spec fn merits(round: Round, order: [Size]) -> (Int, Int, Int) {
 pub spec fn is_better(round: Round, order: [Size], other: [Size]) -> Bool {
   train_lateness(round, order) <= train_lateness(round, other)
     and merits(round, order) < merits(round, other)
+}
+
+// The positions of the stops that aren't pinned. A move counts in these.
+pub spec fn slots_of(round: Round, order: [Size]) -> [Int] {
+  range_list(0, order.size).filter(at => not is_pinned(round, order.get(at) else 0))
+}
+
+// Takes out the run of `size` stops that begins at slot `from`, and puts it back to begin at `to`.
+// This isn't the search's own Move, so that narrowing that type can't narrow `is_settled`.
+pub spec data Move { from: Int, size: Int, to: Int, is_reversed: Bool }
+
+pub spec fn Move.fits(self, slot_count: Int) -> Bool {
+  @size >= 1 and 0 <= @from <= slot_count - @size and 0 <= @to <= slot_count - @size
+}
+
+// What a move means: the run fills its new slots, and the other stops keep their order around it.
+pub spec fn Move.origin(self, slot: Int) -> Int {
+  in_run = slot - @to
+  if 0 <= in_run < @size {
+    return @from + if @is_reversed { @size - 1 - in_run } else { in_run }
+  }
+
+  among_others = if slot < @to { slot } else { slot - @size }
+  if among_others < @from { among_others } else { among_others + @size }
+}
+
+// The order that this move makes.
+pub spec fn Move.applied(self, order: [Size], slots: [Int]) -> [Size] {
+  opaque
+
+  claim result.size == order.size
+
+  range_list(0, order.size).map(at => {
+    from = if slots.find(at) is some(slot) { slots.get(@origin(slot)) else at } else { at }
+    order.get(from) else 0
+  })
+}
+
+pub spec fn helps(round: Round, order: [Size], slots: [Int], move: Move) -> Bool {
+  opaque
+
+  is_better(round, move.applied(order, slots), order)
+}
+
+// True if no move of up to `longest_run` stops makes the order better.
+pub spec fn is_settled(round: Round, order: [Size], longest_run: Int) -> Bool {
+  slots = slots_of(round, order)
+  every move: Move {
+    if move.fits(slots.size) and move.size <= longest_run { not helps(round, order, slots, move) }
+  }
 }

@@ -1,10 +1,10 @@
 // Tries every move in turn and keeps those that help, until none does.
 
-import ./moves { Move, are_slots_in, slots_of }
+import ./moves { Move, slots_of }
 import ./outcome { Outcome }
 import ./progress { Progress, is_trail_of, trail_of }
 import ./round { Round }
-import ./rules
+import ./rules { are_slots_in, helps }
 
 // The most stops that one move may reverse or relocate.
 pub type RunLength = Int where it >= 1
@@ -15,18 +15,6 @@ pub spec fn is_improved(round: Round, given: [Size], order: [Size]) -> Bool {
     and round.fits(order)
     and rules.keeps_pins(round, given, order)
     and (order == given or rules.is_better(round, order, given))
-}
-
-spec fn helps(round: Round, order: [Size], slots: [Size], move: Move) -> Bool {
-  opaque
-
-  rules.is_better(round, move.applied(order, slots), order)
-}
-
-pub spec fn is_settled(round: Round, order: [Size], slots: [Size], longest_run: Int) -> Bool {
-  every move: Move {
-    if move.fits(slots.size) and move.size <= longest_run { not helps(round, order, slots, move) }
-  }
 }
 
 // `order` is the best that has been found so far.
@@ -48,7 +36,7 @@ type Search {
 pub fn descend(round: Round, given: [Size], longest_run: RunLength) -> List<Size> {
   proved require round.fits(given)
   claim is_improved(round, given, result)
-  claim is_settled(round, result, slots_of(round, given), longest_run)
+  claim rules.is_settled(round, result, longest_run)
 
   slots = slots_of(round, given)
   trail = trail_of(round, given)
@@ -56,12 +44,13 @@ pub fn descend(round: Round, given: [Size], longest_run: RunLength) -> List<Size
   var search = Search { round, slots, order: given, trail, outcome }
   loop {
     invariant identical(search.round, round),
-      search.slots == slots_of(round, given),
+      search.slots == rules.slots_of(round, given),
       is_improved(round, given, search.order)
     decreases (search.outcome.door_lateness, search.outcome.station_arrival, search.outcome.riding)
 
     before = search.outcome
     search.sweep(longest_run)
+    proof rules.same_slots(round, given, search.order)
     if not search.outcome.beats(before) { return search.order }
   }
 }
@@ -77,6 +66,7 @@ fn Search.sweep(edit self, longest_run: RunLength) {
 
         @make_if_better(Move { from, size, to, is_reversed: false })
         @make_if_better(Move { from, size, to, is_reversed: true })
+        proof rules.rule_out(old @round, old @order, old @slots, longest_run, from, size, to)
       }
     }
   }
@@ -89,13 +79,8 @@ spec fn Search.has_ruled_out(
   longest_run: Int,
   next: (Int, Int, Int),
 ) -> Bool {
-  rules.is_better(@round, @order, earlier.order) or every move: Move {
-    if move.fits(@slots.size)
-        and move.size <= longest_run
-        and (move.from, move.size, move.to) < next {
-      not helps(earlier.round, earlier.order, earlier.slots, move)
-    }
-  }
+  rules.is_better(@round, @order, earlier.order)
+    or rules.none_helps_before(earlier.round, earlier.order, earlier.slots, longest_run, next)
 }
 
 spec fn Search.continues(self, earlier: Search) -> Bool {
@@ -105,8 +90,9 @@ spec fn Search.continues(self, earlier: Search) -> Bool {
 }
 
 fn Search.make_if_better(edit self, move: Move) {
-  proved require move.fits(@slots.size)
-  claim rules.is_better(@round, @order, old @order) == helps(@round, old @order, @slots, move)
+  proved require move.meaning().fits(@slots.size)
+  claim rules.is_better(@round, @order, old @order)
+    == helps(@round, old @order, @slots, move.meaning())
 
   if not @would_help(move) { return }
 
@@ -118,12 +104,12 @@ fn Search.make_if_better(edit self, move: Move) {
 // Rides the round that a move would make, without making it. It starts at the first stop that
 // changes, and gives up as soon as the move is sure not to help.
 fn Search.would_help(self, move: Move) -> Bool {
-  proved require move.fits(@slots.size)
-  claim result == helps(@round, @order, @slots, move)
+  proved require move.meaning().fits(@slots.size)
+  claim result == helps(@round, @order, @slots, move.meaning())
 
-  spec moved = move.applied(@order, @slots)
-  proof move.describe(@order, @slots)
-  prove helps(@round, @order, @slots, move) == rules.is_better(@round, moved, @order)
+  spec moved = move.meaning().applied(@order, @slots)
+  proof move.meaning().describe(@order, @slots)
+  prove helps(@round, @order, @slots, move.meaning()) == rules.is_better(@round, moved, @order)
   prove every at in 0..@slots[move.first()] { moved[at] == @order[at] }
   prove every at in @slots[move.end() - 1] + 1..@order.size { moved[at] == @order[at] }
   proof rules.same_start(@round, moved, @order, @slots[move.first()])
