@@ -2,6 +2,7 @@
 
 must not panic
 
+import ./src/checks  // Nothing calls these, but a release proves what it imports.
 import ./src/round { BadOrder, Round }
 import ./src/rules
 import ./src/search { RunLength }
@@ -47,6 +48,7 @@ export fn improve(round: Round, edit order: [Size], longest_run: RunLength) -> T
 
 // Returns the timetable of an order as it stands. The order lists each household's number once.
 export fn timetable_of(round: Round, order: [Size]) -> Timetable fails BadOrder {
+  claim terminates
   claim succeeds == rules.visits_each_once(round, order)
   claim if fails fault { rules.has_fault(round, order, fault) }
   claim if succeeds { rules.is_timetable(round, order, result) }

@@ -1,0 +1,86 @@
+// Checks on the terms in rules.stet, which could themselves be wrong. Each says in another way
+// what a planner would take a term to mean.
+
+import ./round { Round }
+import ./rules
+import ./timetable { Timetable, Visit }
+
+// No late lunch is hidden, and nobody is called late who isn't.
+pub proof fn late_stops_are_the_late_doors(round: Round, order: [Size], times: Timetable) {
+  require round.fits(order), rules.is_timetable(round, order, times)
+
+  claim every at, household in order {
+    minutes = rules.arrival(round, order, at) - round.households[household].due
+    if minutes > 0 {
+      any stop in times.late_stops { stop.household == household and stop.minutes == minutes }
+    }
+  }
+
+  claim every stop in times.late_stops {
+    stop.minutes > 0 and any at, household in order {
+      stop.household == household
+        and stop.minutes == rules.arrival(round, order, at) - round.households[household].due
+    }
+  }
+
+  claim times.late_stops.sum(stop => stop.minutes) == times.door_lateness
+
+  totals_so_far(round, order, times.visits, order.size)
+  filter_sum(times.visits, visit => visit.late > 0, visit => visit.late)
+  sum_same(times.visits, visit => if visit.late > 0 { visit.late } else { 0 }, visit => visit.late)
+}
+
+// The carrier is never told to leave without a tin, to wait for one that's ready, or to be
+// somewhere sooner than they can ride there.
+pub proof fn timetable_can_be_ridden(round: Round, order: [Size], times: Timetable) {
+  require round.fits(order), rules.is_timetable(round, order, times)
+
+  claim every visit in times.visits {
+    ready = round.households[visit.household].ready
+    visit.wait >= 0
+      and visit.arrival + visit.wait >= ready
+      and (visit.wait == 0 or visit.arrival + visit.wait == ready)
+  }
+
+  claim every at in 1..order.size {
+    last = times.visits[at - 1]
+    next = times.visits[at]
+    next.arrival == last.arrival + last.wait + round.travel_time(last.household, next.household)
+  }
+
+  // Every minute is spent either riding or waiting.
+  claim times.station_arrival
+    == round.start_time + times.riding + times.visits.sum(visit => visit.wait)
+
+  totals_so_far(round, order, times.visits, order.size)
+}
+
+// Any delay within a visit's leeway is harmless, and any longer one isn't.
+pub proof fn leeway_is_the_limit(
+  round: Round,
+  order: [Size],
+  times: Timetable,
+  at: Int,
+  delay: Int,
+) {
+  require rules.is_timetable(round, order, times), 0 <= at < order.size
+
+  spec visit = times.visits[at]
+  claim rules.is_harmless(round, order, at, visit.arrival + delay) == (delay <= visit.leeway)
+
+  latest = visit.arrival + visit.leeway
+  rules.earlier_is_harmless(round, order, at, visit.arrival + delay, latest)
+  rules.earlier_is_harmless(round, order, at, latest + 1, visit.arrival + delay)
+}
+
+proof fn totals_so_far(round: Round, order: [Size], visits: [Visit], count: Int) {
+  require 0 <= count <= visits.size,
+    every at, visit in visits { rules.is_visit(round, order, at, visit) }
+  claim visits[..count].sum(visit => visit.late) == rules.lateness_before(round, order, count)
+  claim rules.departure(round, order, count - 1)
+    == round.start_time
+      + rules.riding_before(round, order, count)
+      + visits[..count].sum(visit => visit.wait)
+
+  if count > 0 { totals_so_far(round, order, visits, count - 1) }
+}
