@@ -73,6 +73,24 @@ pub proof fn leeway_is_the_limit(
   rules.earlier_is_harmless(round, order, at, latest + 1, visit.arrival + delay)
 }
 
+// A move really is a run cut out of the unpinned stops and pasted back among the rest.
+pub proof fn move_cuts_and_pastes(round: Round, order: [Size], move: rules.Move) {
+  require round.fits(order), move.fits(rules.slots_of(round, order).size)
+
+  spec slots = rules.slots_of(round, order)
+  spec moved = move.applied(order, slots)
+  spec stops = slots.map(at => order.get(at) else 0)
+  spec run = stops[move.from..move.from + move.size]
+  spec rest = stops[..move.from] + stops[move.from + move.size..]
+  claim stops == order.filter(household => not round.households[household].is_pinned)
+  claim slots.map(at => moved.get(at) else 0)
+    == rest[..move.to] + (if move.is_reversed { run.reversed() } else { run }) + rest[move.to..]
+  claim rules.keeps_pins(round, order, moved)
+
+  move.describe(order, slots)
+  unpinned_so_far(round, order, order.size)
+}
+
 proof fn totals_so_far(round: Round, order: [Size], visits: [Visit], count: Int) {
   require 0 <= count <= visits.size,
     every at, visit in visits { rules.is_visit(round, order, at, visit) }
@@ -83,4 +101,14 @@ proof fn totals_so_far(round: Round, order: [Size], visits: [Visit], count: Int)
       + visits[..count].sum(visit => visit.wait)
 
   if count > 0 { totals_so_far(round, order, visits, count - 1) }
+}
+
+proof fn unpinned_so_far(round: Round, order: [Size], count: Int) {
+  require round.fits(order), 0 <= count <= order.size
+  claim range_list(0, count)
+      .filter(at => not rules.is_pinned(round, order.get(at) else 0))
+      .map(at => order.get(at) else 0)
+    == order[..count].filter(household => not round.households[household].is_pinned)
+
+  if count > 0 { unpinned_so_far(round, order, count - 1) }
 }
