@@ -3,7 +3,9 @@
 //! To time another size, set STOPS and run these with `--nocapture`.
 
 use std::time::Instant;
-use stet_tiffin::{improve, Household, LateStop, Round, USUAL_LONGEST_RUN};
+use stet_tiffin::{
+    improve, timetable_of, Household, LateStop, Round, Timetable, Visit, USUAL_LONGEST_RUN,
+};
 
 struct Random(u64);
 
@@ -56,39 +58,75 @@ fn solvable_round(seed: u64, stops: usize, window: u32) -> (Round, Vec<usize>) {
     (round, order)
 }
 
-/// Returns the late stops, and the minutes by which the train is missed.
-fn ride(round: &Round, order: &[usize]) -> (Vec<LateStop>, i64) {
+/// Returns an order's timetable, with 0 for each leeway. The carrier is held up for `delay`
+/// minutes on the way to position `delayed_at`.
+fn ride(round: &Round, order: &[usize], delayed_at: usize, delay: i64) -> Timetable {
     let leg = |from: usize, to: usize| i64::from(round.travel[from * (order.len() + 2) + to]);
-    let (mut late, mut here, mut now) = (Vec::new(), order.len(), i64::from(round.start_time));
-    for &household in order {
+    let (mut visits, mut late_stops) = (Vec::new(), Vec::new());
+    let (mut here, mut now, mut riding) = (order.len(), i64::from(round.start_time), 0);
+    for (at, &household) in order.iter().enumerate() {
         let door = round.households[household];
-        now += leg(here, household);
-        let minutes = now - i64::from(door.due);
-        if minutes > 0 {
-            late.push(LateStop { household, minutes });
+        let (ready, due) = (i64::from(door.ready), i64::from(door.due));
+        riding += leg(here, household);
+        now += leg(here, household) + if at == delayed_at { delay } else { 0 };
+        visits.push(Visit {
+            household,
+            arrival: now,
+            wait: (ready - now).max(0),
+            slack: (due - now).max(0),
+            late: (now - due).max(0),
+            leeway: 0,
+        });
+        if now > due {
+            let minutes = now - due;
+            late_stops.push(LateStop { household, minutes });
         }
-        (here, now) = (household, now.max(door.ready.into()));
+        (here, now) = (household, now.max(ready));
     }
-    now += leg(here, order.len() + 1);
-    (late, (now - i64::from(round.train_time)).max(0))
+
+    let last_leg = leg(here, order.len() + 1);
+    Timetable {
+        visits,
+        door_lateness: late_stops.iter().map(|stop| i128::from(stop.minutes)).sum(),
+        late_stops,
+        station_arrival: now + last_leg,
+        train_lateness: (now + last_leg - i64::from(round.train_time)).max(0),
+        riding: riding + last_leg,
+    }
+}
+
+fn lateness(timetable: &Timetable) -> (i128, i64) {
+    (timetable.door_lateness, timetable.train_lateness)
+}
+
+/// Checks every number in a timetable.
+fn check_timetable(round: &Round, order: &[usize], timetable: &Timetable) {
+    let mut expected = ride(round, order, 0, 0);
+    for (at, visit) in timetable.visits.iter().enumerate() {
+        let is_harmless = |delay| lateness(&ride(round, order, at, delay)) == lateness(&expected);
+        assert!(is_harmless(visit.leeway) && !is_harmless(visit.leeway + 1));
+        expected.visits[at].leeway = visit.leeway;
+    }
+    assert_eq!(*timetable, expected);
 }
 
 /// Improves an order, checks the spec's rules, and returns true if it ends up wholly on time.
 fn improve_and_check(round: &Round, given: &[usize]) -> bool {
     let mut order = given.to_vec();
-    let timetable = improve(round, &mut order, USUAL_LONGEST_RUN).unwrap();
+    let after = improve(round, &mut order, USUAL_LONGEST_RUN).unwrap();
+    check_timetable(round, &order, &after);
     for (&before, &after) in given.iter().zip(&order) {
         assert!(before == after || !round.households[before].is_pinned);
     }
 
-    let total = |late: &[LateStop]| late.iter().map(|stop| stop.minutes).sum::<i64>();
-    let (before, after) = (ride(round, given), ride(round, &order));
-    assert!(total(&after.0) <= total(&before.0) && after.1 <= before.1);
-    assert_eq!((timetable.late_stops, timetable.train_lateness), after);
+    let before = timetable_of(round, given).unwrap();
+    check_timetable(round, given, &before);
+    assert!(after.door_lateness <= before.door_lateness);
+    assert!(after.train_lateness <= before.train_lateness);
 
     order.sort();
     assert!(order.into_iter().eq(0..given.len()));
-    after == (vec![], 0)
+    lateness(&after) == (0, 0)
 }
 
 #[test]

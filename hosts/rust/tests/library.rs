@@ -1,6 +1,8 @@
 //! Checks what crosses between Rust and the library.
 
-use stet_tiffin::{improve, stet, timetable_of, BadOrder, Household, LateStop, Round};
+use stet_tiffin::{
+    improve, stet, timetable_of, BadOrder, Household, LateStop, Round, Timetable, Visit,
+};
 
 fn window(ready: u32, due: u32) -> Household {
     Household::with_defaults(ready, due)
@@ -18,6 +20,46 @@ fn one_way_loop() -> Round {
 
 fn late(household: usize, minutes: i64) -> LateStop {
     LateStop { household, minutes }
+}
+
+#[test]
+fn every_number_in_a_timetable_arrives_in_its_own_field() {
+    // Any order but [2, 0, 1] has a leg of 50 minutes.
+    let round = Round {
+        households: vec![window(115, 140), window(123, 135), window(90, 99)],
+        travel: [
+            [0, 6, 50, 50, 50],
+            [50, 0, 50, 50, 9],
+            [5, 50, 0, 50, 50],
+            [50, 50, 3, 0, 50],
+            [50, 50, 50, 50, 0],
+        ]
+        .concat(),
+        start_time: 100,
+        train_time: 138,
+    };
+    let visit = |household, arrival, wait, slack, late, leeway| Visit {
+        household,
+        arrival,
+        wait,
+        slack,
+        late,
+        leeway,
+    };
+    let expected = Timetable {
+        visits: vec![
+            visit(2, 103, 0, 0, 4, 0),
+            visit(0, 108, 7, 32, 0, 15),
+            visit(1, 121, 2, 14, 0, 8),
+        ],
+        late_stops: vec![late(2, 4)],
+        door_lateness: 4,
+        station_arrival: 132,
+        train_lateness: 0,
+        riding: 23,
+    };
+    assert_eq!(timetable_of(&round, &[2, 0, 1]).unwrap(), expected);
+    assert_eq!(improve(&round, &mut [0, 1, 2], 3).unwrap(), expected);
 }
 
 #[test]
@@ -91,4 +133,26 @@ fn the_largest_numbers_do_not_overflow() {
     let leg = i64::from(u32::MAX);
     assert_eq!(timetable.late_stops, [late(0, 2 * leg), late(1, 3 * leg)]);
     assert_eq!(timetable.train_lateness, 4 * leg);
+    assert_eq!(timetable.visits[1].arrival, 3 * leg);
+    assert_eq!(
+        (timetable.station_arrival, timetable.riding),
+        (4 * leg, 3 * leg)
+    );
+    assert_eq!(timetable.door_lateness, i128::from(5 * leg));
+}
+
+#[test]
+fn a_round_with_no_households_is_one_ride() {
+    let round = Round {
+        households: vec![],
+        travel: vec![0, 7, 9, 0],
+        start_time: 10,
+        train_time: 15,
+    };
+    let timetable = improve(&round, &mut [], 3).unwrap();
+    assert!(timetable.visits.is_empty() && timetable.late_stops.is_empty());
+    assert_eq!(
+        (timetable.station_arrival, timetable.train_lateness),
+        (17, 2)
+    );
 }
