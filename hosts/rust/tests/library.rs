@@ -69,38 +69,79 @@ fn late_stops_arrive_with_their_minutes() {
     assert_eq!((timetable.door_lateness, timetable.train_lateness), (9, 8));
 }
 
+/// Returns the errors of `timetable_of` and `improve`, having checked that the order is untouched.
+fn refusals(round: &Round, given: &[usize]) -> [stet::Error<BadOrder>; 2] {
+    let mut order = given.to_vec();
+    let error = improve(round, &mut order, 3).unwrap_err();
+    assert_eq!(order, given);
+    [timetable_of(round, given).unwrap_err(), error]
+}
+
+fn assert_rejected(error: stet::Error<BadOrder>, reason: &str) {
+    let is_invalid =
+        matches!(&error, stet::Error::Call(call) if call.kind == stet::ErrorKind::InvalidArgument);
+    assert!(is_invalid && error.to_string().contains(reason), "{error}");
+}
+
 #[test]
 fn a_bad_order_says_which_household_is_wrong() {
-    let error = timetable_of(&one_way_loop(), &[1, 1]).unwrap_err();
-    assert!(matches!(error, stet::Error::Failed(BadOrder::Repeated(1))));
-    assert_eq!(
-        error.to_string(),
-        "household 1 is in the order more than once"
-    );
+    let cases: [(&[usize], _, _); 3] = [
+        (&[0, 2], BadOrder::Unknown(2), "there is no household 2"),
+        (
+            &[1, 1],
+            BadOrder::Repeated(1),
+            "household 1 is in the order more than once",
+        ),
+        (&[1], BadOrder::Missing(0), "household 0 isn't in the order"),
+    ];
+    for (order, expected, message) in cases {
+        for error in refusals(&one_way_loop(), order) {
+            assert!(
+                matches!(&error, stet::Error::Failed(fault) if *fault == expected),
+                "{error}"
+            );
+            assert_eq!(error.to_string(), message);
+        }
+    }
 }
 
 #[test]
 fn a_matrix_of_the_wrong_size_is_rejected() {
-    let mut round = one_way_loop();
-    round.travel.pop();
-    let error = timetable_of(&round, &[0, 1]).unwrap_err();
-    assert!(matches!(error, stet::Error::Call(_)));
-    assert!(
-        error.to_string().contains("the matrix needs a row"),
-        "{error}"
-    );
+    for size in [0, 4, 15, 17, 25] {
+        let mut round = one_way_loop();
+        round.travel.resize(size, 1);
+        for error in refusals(&round, &[0, 1]) {
+            assert_rejected(error, "the matrix needs a row");
+        }
+    }
 }
 
 #[test]
 fn a_backward_window_is_rejected() {
     let mut round = one_way_loop();
     round.households[1] = window(5, 4);
-    let error = timetable_of(&round, &[0, 1]).unwrap_err();
-    assert!(matches!(error, stet::Error::Call(_)));
-    assert!(
-        error.to_string().contains("can't close before it opens"),
-        "{error}"
-    );
+    for error in refusals(&round, &[0, 1]) {
+        assert_rejected(error, "can't close before it opens");
+    }
+}
+
+#[test]
+fn a_number_too_large_for_any_round_is_rejected() {
+    for household in [(1 << 56) + 1, usize::MAX] {
+        for error in refusals(&one_way_loop(), &[0, household]) {
+            assert_rejected(error, "order");
+        }
+    }
+}
+
+#[test]
+fn a_longest_run_below_one_is_rejected() {
+    for longest_run in [0, -1, i64::MIN] {
+        let mut order = [0, 1];
+        let error = improve(&one_way_loop(), &mut order, longest_run).unwrap_err();
+        assert_rejected(error, "longest_run");
+        assert_eq!(order, [0, 1]);
+    }
 }
 
 #[test]
@@ -113,11 +154,35 @@ fn the_order_is_rewritten_in_place_and_what_is_still_late_is_reported() {
 }
 
 #[test]
-fn a_refused_call_leaves_the_order_alone() {
-    for (given, longest_run) in [([0, 2], 3), ([0, usize::MAX], 3), ([0, 1], 0)] {
-        let mut order = given;
-        assert!(improve(&one_way_loop(), &mut order, longest_run).is_err());
-        assert_eq!(order, given);
+fn a_pin_holds_a_stop_that_would_otherwise_move() {
+    let mut round = one_way_loop();
+    round.households[0].is_pinned = true;
+    let mut order = [0, 1];
+    improve(&round, &mut order, 3).unwrap();
+    assert_eq!(order, [0, 1]);
+}
+
+#[test]
+fn longest_run_limits_how_many_stops_move_together() {
+    // Parting 0 from 1, or 2 from 3, costs more than any order that keeps both pairs.
+    let round = Round {
+        households: vec![window(0, 999); 4],
+        travel: [
+            [0, 1, 50, 50, 50, 50],
+            [50, 0, 2, 50, 50, 1],
+            [50, 50, 0, 1, 50, 50],
+            [1, 50, 50, 0, 50, 2],
+            [2, 50, 1, 50, 0, 50],
+            [50, 50, 50, 50, 50, 0],
+        ]
+        .concat(),
+        start_time: 0,
+        train_time: 999,
+    };
+    for (longest_run, expected) in [(1, [0, 1, 2, 3]), (2, [2, 3, 0, 1])] {
+        let mut order = [0, 1, 2, 3];
+        improve(&round, &mut order, longest_run).unwrap();
+        assert_eq!(order, expected);
     }
 }
 
