@@ -4,7 +4,9 @@ A library for Rust, written in Stet, that improves the order of a tiffin carrier
 ## Using it
 Build the crate, and add `stet_tiffin = { path = "…/dist/rust" }` to your dependencies.
 
-    stet release tiffin.stet --lib rust -o dist/rust
+```sh
+stet release tiffin.stet --lib rust -o dist/rust
+```
 
 ```rust
 use stet_tiffin::{improve, Household, Round, USUAL_LONGEST_RUN};
@@ -47,7 +49,9 @@ fn main() -> Result<(), Box<dyn std::error::Error>> {
 
 hosts/rust is a small planner with addresses and a map of one-way streets. Once the crate is built, this prints its round before and after:
 
-    cargo run --manifest-path hosts/rust/Cargo.toml
+```sh
+cargo run --manifest-path hosts/rust/Cargo.toml
+```
 
 ## How it chooses
 A *move* takes a run of up to `longest_run` unpinned stops, and reverses it, puts it anywhere else, or both. Stops pass a pinned one without shifting it. A move is kept if it doesn't add to the minutes by which the train is missed, and the round is *better*: less late at the doors in total, or else sooner at the station, or else with less riding.

@@ -1,0 +1,32 @@
+//! Runs the planner as README.md says to.
+
+use std::process::Command;
+
+/// These times were checked by hand against the map in src/main.rs.
+const EXPECTED: &str = "\
+As given: 62 min riding
+  09:03  Joshi     Tejpal Road   wait 0, slack 2, leeway 1
+  09:14  Shaikh    Subhash Road  wait 1, slack 8, leeway 1
+  09:19  D'Souza   Hanuman Road  5 min LATE
+  09:28  Iyer      Park Road     16 min LATE
+  09:41  Mehta     Nehru Road    7 min LATE
+  09:54  Kulkarni  Sahar Road    29 min LATE
+  10:03  Vile Parle Station      MISSES the train by 25 min
+Improved: 30 min riding
+  09:03  Joshi     Tejpal Road   wait 0, slack 2, leeway 2
+  09:07  Iyer      Park Road     wait 0, slack 5, leeway 4
+  09:10  D'Souza   Hanuman Road  wait 0, slack 4, leeway 4
+  09:14  Shaikh    Subhash Road  wait 1, slack 8, leeway 4
+  09:22  Kulkarni  Sahar Road    wait 0, slack 3, leeway 3
+  09:26  Mehta     Nehru Road    wait 2, slack 8, leeway 7
+  09:33  Vile Parle Station      catches the train
+";
+
+#[test]
+fn the_planner_prints_its_round_before_and_after() {
+    let output = Command::new(env!("CARGO_BIN_EXE_planner"))
+        .output()
+        .unwrap();
+    assert!(output.status.success());
+    assert_eq!(String::from_utf8(output.stdout).unwrap(), EXPECTED);
+}
