@@ -16,9 +16,17 @@ impl Random {
     }
 }
 
-/// Returns a round on a grid of streets where riding west takes longer, and a shuffled order. It
-/// can be ridden on time: the windows are laid along a route that always takes the nearest door.
-fn solvable_round(seed: u64, stops: usize, window: u32) -> (Round, Vec<usize>) {
+struct Sample {
+    round: Round,
+    /// An order that meets every window and the train.
+    on_time: Vec<usize>,
+    /// The same stops, with the pinned ones in the same places.
+    shuffled: Vec<usize>,
+}
+
+/// Makes a round on a grid of streets where riding west takes longer. It can be ridden on time:
+/// the windows are laid along a route that always takes the nearest door.
+fn solvable_round(seed: u64, stops: usize, window: u32) -> Sample {
     let mut random = Random(seed);
     let side = (stops as f64).sqrt() as usize + 1;
     let places: Vec<_> = (0..stops + 2)
@@ -41,6 +49,7 @@ fn solvable_round(seed: u64, stops: usize, window: u32) -> (Round, Vec<usize>) {
         order.push(next);
     }
 
+    let on_time = order.clone();
     let slots: Vec<_> = (0..stops)
         .filter(|&at| !households[order[at]].is_pinned)
         .collect();
@@ -55,7 +64,11 @@ fn solvable_round(seed: u64, stops: usize, window: u32) -> (Round, Vec<usize>) {
         start_time: window,
         train_time: now + minutes(here, stops + 1) + 5,
     };
-    (round, order)
+    Sample {
+        round,
+        on_time,
+        shuffled: order,
+    }
 }
 
 /// Returns an order's timetable, with 0 for each leeway. The carrier is held up for `delay`
@@ -130,22 +143,44 @@ fn improve_and_check(round: &Round, given: &[usize]) -> bool {
 }
 
 #[test]
-fn most_shuffled_rounds_of_forty_tins_end_up_on_time() {
-    let rounds = (0..100).map(|seed| solvable_round(seed, 40, 5));
-    let on_time = rounds
-        .filter(|(round, order)| improve_and_check(round, order))
-        .count();
-    println!("{on_time} of 100 are on time");
-    assert!(on_time > 50);
+fn as_many_shuffled_rounds_end_up_on_time_as_the_readme_says() {
+    let mut count = 0;
+    for seed in 0..100 {
+        let Sample {
+            round, shuffled, ..
+        } = solvable_round(seed, 40, 5);
+        assert_ne!(lateness(&ride(&round, &shuffled, 0, 0)), (0, 0));
+        count += usize::from(improve_and_check(&round, &shuffled));
+    }
+
+    // The rounds and the search are the same on every run, so this is exact.
+    assert_eq!(count, 77);
+    let sentence = format!("it got {count} wholly on time");
+    assert!(
+        include_str!("../../../README.md").contains(&sentence),
+        "README.md should say: {sentence}"
+    );
+}
+
+/// This also shows that each of the shuffled rounds above could be ridden on time.
+#[test]
+fn rounds_that_are_on_time_stay_on_time() {
+    for seed in 0..100 {
+        let Sample { round, on_time, .. } = solvable_round(seed, 40, 5);
+        assert_eq!(lateness(&ride(&round, &on_time, 0, 0)), (0, 0));
+        assert!(improve_and_check(&round, &on_time));
+    }
 }
 
 #[test]
 fn a_very_long_round_keeps_the_rules() {
     let stops = std::env::var("STOPS").map_or(200, |text| text.parse().unwrap());
     for window in [5, 100_000] {
-        let (round, order) = solvable_round(1, stops, window);
+        let Sample {
+            round, shuffled, ..
+        } = solvable_round(1, stops, window);
         let start = Instant::now();
-        improve_and_check(&round, &order);
+        improve_and_check(&round, &shuffled);
         println!(
             "{stops} stops with {window} min windows: {:?}",
             start.elapsed()
