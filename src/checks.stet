@@ -68,6 +68,7 @@ pub proof fn leeway_is_the_limit(
   spec visit = times.visits[at]
   claim rules.is_harmless(round, order, at, visit.arrival + delay) == (delay <= visit.leeway)
 
+  // A shorter delay is harmless as the leeway is, and a longer one harms as a minute more does.
   latest = visit.arrival + visit.leeway
   rules.earlier_is_harmless(round, order, at, visit.arrival + delay, latest)
   rules.earlier_is_harmless(round, order, at, latest + 1, visit.arrival + delay)

@@ -28,8 +28,17 @@ pub data Round {
   where travel.size == (households.size + 2) * (households.size + 2),
     "the matrix needs a row and a column for each household, the start and the station"
 
-pub fn Round.start(self) -> Size { @households.size }
-pub fn Round.station(self) -> Size { @households.size + 1 }
+pub fn Round.start(self) -> Size {
+  claim result == rules.place_at(self, [], -1)
+
+  @households.size
+}
+
+pub fn Round.station(self) -> Size {
+  claim result == rules.place_at(self, [], 0)
+
+  @households.size + 1
+}
 
 pub fn Round.travel_time(self, from: Size, to: Size) -> Minutes {
   require from <= @station(), to <= @station()
