@@ -64,12 +64,23 @@ For every round and order that the library accepts:
 - A round that met every window still does, and one that caught the train still does.
 - Neither the total lateness at the doors nor the lateness for the train increases.
 - The order changes only for a better one, and no single move would improve the result.
-- Every number in the timetable is exact, and `late_stops` lists just the late stops, each with its minutes.
-- An order is refused exactly when it doesn't list each household once, and is then left as it was.
-- `improve` ends, and nothing overflows or panics, short of running out of memory.
+- Every number in the timetable is exact. Each leg takes its travel time, and the carrier leaves a door as soon as the tin is ready and no sooner.
+- `late_stops` lists just the late stops, each with its minutes, and they add up to `door_lateness`.
 
-The claims are in tiffin.stet, and the terms that they use are in src/rules.stet.
+For every call that passes the checks below:
+- An order is refused exactly when it doesn't list each household once, and is then left as it was. The household that the refusal names really is unknown, repeated or missing.
+- The call ends, and nothing overflows or panics, short of running out of memory.
 
-**Checked on every call,** before anything runs: that the matrix is the right size, that no window closes before it opens, and that `longest_run` is at least 1.
+The claims are in tiffin.stet. The terms that they use are all in src/rules.stet, which calls none of the library's code. A term could itself be wrong, so src/checks.stet proves that those for the timetable and for a move agree with a second description of each.
 
-**Only tested:** how often it finds an on-time order, the passing of values to and from Rust, and the planner. The times above were measured by hand. tests/ also compares the library with a slow, plain model. NOTES.md has the decisions that the spec left open.
+**Where the proofs stop.** They're about the Stet code, and take the travel times and windows as given. They don't say that the order is the best one, that an on-time order is found when there is one, or how long a call takes.
+
+**Checked on every call,** before anything runs: that the matrix is the right size, that no window closes before it opens, that no number in the order is over 2^56, and that `longest_run` is at least 1. A call that breaks one of these returns `stet::Error::Call`, where a refused order is `stet::Error::Failed`.
+
+**Only tested,** by `stet test --scripts`:
+- The passing of values to and from Rust: each field of a round and of a timetable, each kind of refusal, and that a call which fails the checks above leaves the order alone.
+- The example above, which is run as it's written here, and what the planner prints.
+- The count of test rounds that end on time, which has to be exactly the one above.
+- The wording of a refusal, and which fault it names if there are several.
+
+tests/ also compares the library with a slow, plain model. The running times above were measured by hand, and no test checks them. NOTES.md has the decisions that the spec left open.

@@ -1,4 +1,4 @@
-// Facts about the terms in rules.stet that take an induction.
+// Facts about the terms in rules.stet that the code's proofs need.
 
 part of rules
 
