@@ -68,9 +68,12 @@ pub proof fn leeway_is_the_limit(
   spec visit = times.visits[at]
   claim rules.is_harmless(round, order, at, visit.arrival + delay) == (delay <= visit.leeway)
 
-  // A shorter delay is harmless as the leeway is, and a longer one harms as a minute more does.
   latest = visit.arrival + visit.leeway
+
+  // A shorter delay is harmless, since the leeway is.
   rules.earlier_is_harmless(round, order, at, visit.arrival + delay, latest)
+
+  // A longer one does harm, since even a minute more than the leeway does.
   rules.earlier_is_harmless(round, order, at, latest + 1, visit.arrival + delay)
 }
 
