@@ -221,3 +221,21 @@ fn a_round_with_no_households_is_one_ride() {
         (17, 2)
     );
 }
+
+#[test]
+fn a_call_that_runs_out_of_memory_leaves_the_order_alone() {
+    // Setting off this late makes both doors late, so the timetable needs room for them.
+    let round = Round {
+        start_time: 10,
+        ..one_way_loop()
+    };
+    for bytes in 1..10_000 {
+        let mut order = [0, 1];
+        let limits = stet::Limits::new().memory(bytes);
+        if limits.run(|| improve(&round, &mut order, 3)).is_ok() {
+            return assert_eq!(order, [1, 0]);
+        }
+        assert_eq!(order, [0, 1], "with a limit of {bytes} bytes");
+    }
+    panic!("no limit was enough");
+}
