@@ -4,7 +4,7 @@
 
 use std::time::Instant;
 use stet_tiffin::{
-    improve, timetable_of, Household, LateStop, Round, Timetable, Visit, USUAL_LONGEST_RUN,
+    improve, stet, timetable_of, Household, LateStop, Round, Timetable, Visit, USUAL_LONGEST_RUN,
 };
 
 struct Random(u64);
@@ -186,4 +186,35 @@ fn a_very_long_round_keeps_the_rules() {
             start.elapsed()
         );
     }
+}
+
+/// No claim covers a call that's stopped, so this stops one at each point where it takes more
+/// memory than it has before.
+#[test]
+fn wherever_a_call_is_stopped_it_gives_the_whole_answer_or_changes_nothing() {
+    for stops in 0..=20 {
+        // The later the carrier sets off, the more late stops there are to report.
+        for delay in [0, 10, 1000] {
+            let mut sample = solvable_round(stops as u64 + u64::from(delay), stops, 5);
+            sample.round.start_time += delay;
+            check_every_memory_limit(&sample.round, &sample.shuffled);
+        }
+    }
+}
+
+fn check_every_memory_limit(round: &Round, given: &[usize]) {
+    let mut improved = given.to_vec();
+    let expected = improve(round, &mut improved, USUAL_LONGEST_RUN).unwrap();
+    for bytes in (8..100_000).step_by(8) {
+        let mut order = given.to_vec();
+        let limits = stet::Limits::new().memory(bytes);
+        match limits.run(|| improve(round, &mut order, USUAL_LONGEST_RUN)) {
+            Ok(timetable) => return assert_eq!((order, timetable), (improved, expected)),
+            Err(stet::Error::Call(call)) if call.kind == stet::ErrorKind::TooLarge => {
+                assert_eq!(order, given, "with a limit of {bytes} bytes")
+            }
+            Err(other) => panic!("{other}"),
+        }
+    }
+    panic!("no limit was enough");
 }
