@@ -11,7 +11,7 @@
 3. A round that met every window and the train still does afterward.
 4. Total lateness never increases, and a train that was caught is never missed.
 5. The timetable is true: arrivals follow the one-way travel times and the waits for tins, and every late stop is reported with its exact minutes.
-6. A call that's refused leaves the order as it was, and a household that it names really is unknown, repeated or missing.
+6. A call that returns an error leaves the order as it was. A household that a refusal names really is unknown, repeated or missing.
 7. The search ends, and only when no move that it knows would improve the round.
 
 ## Other rules that a user would notice

@@ -79,6 +79,7 @@ The claims are in tiffin.stet. The terms that they use are all in src/rules.stet
 
 **Only tested,** by `stet test --scripts`:
 - The passing of values to and from Rust: each field of a round and of a timetable, each kind of refusal, and that a call which fails the checks above leaves the order alone.
+- That a call which is stopped by `stet::Limits::memory` leaves the order alone too.
 - The example above, which is run as it's written here, and what the planner prints.
 - The count of test rounds that end on time, which has to be exactly the one above.
 - The wording of a refusal, and which fault it names if there are several.

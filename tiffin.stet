@@ -42,8 +42,11 @@ export fn improve(round: Round, edit order: [Size], longest_run: RunLength) -> T
   // A round meets every window exactly when its doors' lateness is 0, and that total hasn't grown.
   proof rules.on_time_is_no_lateness(round, order)
   proof rules.on_time_is_no_lateness(round, improved)
+
+  // Anything that takes memory can be stopped by the caller's limit, so the order is written last.
+  timetable = Timetable.of(round, improved)
   order.copy_from(improved)
-  Timetable.of(round, order)
+  timetable
 }
 
 // Returns the timetable of an order as it stands. The order lists each household's number once.
