@@ -42,6 +42,14 @@ pub proof fn timetable_can_be_ridden(round: Round, order: [Size], times: Timetab
       and (visit.wait == 0 or visit.arrival + visit.wait == ready)
   }
 
+  // The first leg is from the start, and the last is to the station.
+  claim (times.visits.first()?.arrival else times.station_arrival)
+    == round.start_time + round.travel_time(round.start(), order.first() else round.station())
+  claim if times.visits.last() is some(last) {
+    times.station_arrival
+      == last.arrival + last.wait + round.travel_time(last.household, round.station())
+  }
+
   claim every at in 1..order.size {
     last = times.visits[at - 1]
     next = times.visits[at]
@@ -53,6 +61,59 @@ pub proof fn timetable_can_be_ridden(round: Round, order: [Size], times: Timetab
     == round.start_time + times.riding + times.visits.sum(visit => visit.wait)
 
   totals_so_far(round, order, times.visits, order.size)
+}
+
+// Each door is measured against its own window, and the station against the train. What the claims
+// call on time is what the timetable shows as on time.
+pub proof fn deadlines_are_the_given_ones(round: Round, order: [Size], times: Timetable) {
+  require round.fits(order), rules.is_timetable(round, order, times)
+
+  claim every at, visit in times.visits {
+    visit.household == order[at]
+      and visit.arrival + visit.slack - visit.late == round.households[order[at]].due
+      and min(visit.slack, visit.late) == 0
+  }
+
+  claim times.train_lateness == max(times.station_arrival - round.train_time, 0)
+  claim rules.catches_train(round, order) == (times.train_lateness == 0)
+  claim rules.meets_every_window(round, order) == times.visits.all(visit => visit.late == 0)
+}
+
+// A delay is harmless just if it fits in each later door's slack and the train's, once the waits
+// on the way there have absorbed what they can.
+pub proof fn waits_absorb_a_delay(
+  round: Round,
+  order: [Size],
+  times: Timetable,
+  at: Int,
+  delay: Int,
+) {
+  require round.fits(order), rules.is_timetable(round, order, times)
+  require 0 <= at <= order.size, delay >= 0
+
+  claim rules.is_harmless(round, order, at, rules.arrival(round, order, at) + delay)
+    == every stop in at..order.size + 1 {
+      delay - waiting(times, at, stop) <= slack_at(round, times, stop)
+    }
+
+  decreases order.size - at
+
+  if at < order.size {
+    waits_absorb_a_delay(round, order, times, at + 1, max(delay - times.visits[at].wait, 0))
+    prove every stop in at + 1..order.size + 1 {
+      waiting(times, at, stop) == times.visits[at].wait + waiting(times, at + 1, stop)
+        and waiting(times, at + 1, stop) >= 0
+    }
+  }
+}
+
+spec fn waiting(times: Timetable, first: Int, end: Int) -> Int {
+  range_list(first, end).sum(at => times.visits.get(at)?.wait else 0)
+}
+
+// The station comes after the last door.
+spec fn slack_at(round: Round, times: Timetable, at: Int) -> Int {
+  times.visits.get(at)?.slack else max(round.train_time - times.station_arrival, 0)
 }
 
 // Any delay within a visit's leeway is harmless, and any longer one isn't.
