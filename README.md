@@ -54,7 +54,7 @@ cargo run --manifest-path hosts/rust/Cargo.toml
 ```
 
 ## How it chooses
-A *move* takes a run of up to `longest_run` unpinned stops, and reverses it, puts it anywhere else, or both. Stops pass a pinned one without shifting it. A move is kept if it doesn't add to the minutes by which the train is missed, and the round is *better*: less late at the doors in total, or else sooner at the station, or else with less riding.
+A *move* takes a run of up to `longest_run` unpinned stops, and reverses it, puts it anywhere else, or both. Stops pass a pinned one without shifting it. A move is kept if it doesn't add to the minutes by which the train is missed, and the round is *better*: less late at the doors in total, or else sooner at the station, or else with less riding. So if the given round misses the train, the result may too, even where one more minute at a door would catch it.
 
 It's a local search, so it can stop short of the best order. Of 100 shuffled test rounds of 40 tins that could be ridden on time, it got 77 wholly on time. A round of 40 takes about 3 ms, 200 take a second, and 600 half a minute.
 

@@ -27,7 +27,8 @@ pub fn Outcome.after(round: Round, last: Progress) -> Outcome {
   }
 }
 
-// The train is never traded for the doors, since missing it makes every lunch late.
+// The doors come first, but never at the cost of more lateness for the train, since missing it
+// makes every lunch late. Catching a train that `other` misses doesn't make up for a later door.
 pub fn Outcome.beats(self, other: Outcome) -> Bool {
   @train_lateness <= other.train_lateness
     and (@door_lateness, @station_arrival, @riding)
