@@ -4,7 +4,7 @@
 - **If the given round misses the train, should catching it come before the doors?** Today the doors come first: no move may add to their total, even one that catches the train and leaves them less late than they were given. In one three-stop round, given 7 minutes late at the doors and 8 for the train, the library returns 0 and 3, and reports the missed train, though one more move would give 1 and 0. The alternative is to put the train first, as long as the doors' total stays within the given round's. Both keep every rule in SPEC.md.
 - **Does "total lateness" count the train?** The library keeps the rule on both readings: neither the doors' total nor the minutes by which the train is missed may grow.
 - **What is "the slack at each door"?** It could be the minutes until that door's window closes, or the delay that the rest of the round can absorb. The timetable gives both, as `slack` and `leeway`.
-- **How short is a "short run"?** The caller says, with `longest_run`.
+- **How short is a "short run"?** The caller says, with `longest_run`, and the suggested length is 3. Longer runs miss far fewer trains (README.md has the counts), but take longer and may not count as short.
 
 ## Rules that must always hold
 1. Every household is visited exactly once.

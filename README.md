@@ -56,7 +56,9 @@ cargo run --manifest-path hosts/rust/Cargo.toml
 ## How it chooses
 A *move* takes a run of up to `longest_run` unpinned stops, and reverses it, puts it anywhere else, or both. Stops pass a pinned one without shifting it. A move is kept if it doesn't add to the minutes by which the train is missed, and the round is *better*: less late at the doors in total, or else sooner at the station, or else with less riding. So if the given round misses the train, the result may too, even where one more minute at a door would catch it.
 
-It's a local search, so it can stop short of the best order. Of 100 shuffled test rounds of 40 tins that could be ridden on time, it got 77 wholly on time. A round of 40 takes about 3 ms, 200 take a second, and 600 half a minute.
+It's a local search, so it can stop short of the best order. The tests give it 100 shuffled rounds of 40 tins that could be ridden on time. With the usual `longest_run` of 3, it got 77 wholly on time, and 16 still missed the train. With one of 40, it got 89 wholly on time, and 1 still missed the train. So if a round is left late, try longer runs.
+
+A round of 40 takes about 3 ms, 200 take a second, and 600 half a minute.
 
 ## What's proved
 For every round and order that the library accepts:
@@ -81,7 +83,7 @@ The claims are in tiffin.stet. The terms that they use are all in src/rules.stet
 - The passing of values to and from Rust: each field of a round and of a timetable, each kind of refusal, and that a call which fails the checks above leaves the order alone.
 - That a call which is stopped by `stet::Limits::memory` leaves the order alone too.
 - The example above, which is run as it's written here, and what the planner prints.
-- The count of test rounds that end on time, which has to be exactly the one above.
+- The counts of test rounds that end on time or miss the train, which have to be exactly those above.
 - The wording of a refusal, and which fault it names if there are several.
 
 tests/ also compares the library with a slow, plain model. The running times above were measured by hand, and no test checks them. NOTES.md has the decisions that the spec left open.

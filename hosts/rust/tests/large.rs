@@ -123,10 +123,10 @@ fn check_timetable(round: &Round, order: &[usize], timetable: &Timetable) {
     assert_eq!(*timetable, expected);
 }
 
-/// Improves an order, checks the spec's rules, and returns true if it ends up wholly on time.
-fn improve_and_check(round: &Round, given: &[usize]) -> bool {
+/// Improves an order, checks the spec's rules, and returns the lateness that's left.
+fn improve_and_check(round: &Round, given: &[usize], longest_run: i64) -> (i128, i64) {
     let mut order = given.to_vec();
-    let after = improve(round, &mut order, USUAL_LONGEST_RUN).unwrap();
+    let after = improve(round, &mut order, longest_run).unwrap();
     check_timetable(round, &order, &after);
     for (&before, &after) in given.iter().zip(&order) {
         assert!(before == after || !round.households[before].is_pinned);
@@ -139,27 +139,38 @@ fn improve_and_check(round: &Round, given: &[usize]) -> bool {
 
     order.sort();
     assert!(order.into_iter().eq(0..given.len()));
-    lateness(&after) == (0, 0)
+    lateness(&after)
 }
 
-#[test]
-fn as_many_shuffled_rounds_end_up_on_time_as_the_readme_says() {
-    let mut count = 0;
+/// Returns how many of 100 shuffled rounds end up wholly on time, and how many miss the train.
+fn on_time_and_missed(longest_run: i64) -> (usize, usize) {
+    let (mut on_time, mut missed) = (0, 0);
     for seed in 0..100 {
         let Sample {
             round, shuffled, ..
         } = solvable_round(seed, 40, 5);
         assert_ne!(lateness(&ride(&round, &shuffled, 0, 0)), (0, 0));
-        count += usize::from(improve_and_check(&round, &shuffled));
+        let (at_doors, at_train) = improve_and_check(&round, &shuffled, longest_run);
+        on_time += usize::from((at_doors, at_train) == (0, 0));
+        missed += usize::from(at_train > 0);
     }
+    (on_time, missed)
+}
 
-    // The rounds and the search are the same on every run, so this is exact.
-    assert_eq!(count, 77);
-    let sentence = format!("it got {count} wholly on time");
-    assert!(
-        include_str!("../../../README.md").contains(&sentence),
-        "README.md should say: {sentence}"
-    );
+#[test]
+fn as_many_shuffled_rounds_end_up_on_time_as_the_readme_says() {
+    // The rounds and the search are the same on every run, so these are exact.
+    for (longest_run, expected) in [(USUAL_LONGEST_RUN, (77, 16)), (40, (89, 1))] {
+        assert_eq!(on_time_and_missed(longest_run), expected);
+        let (on_time, missed) = expected;
+        let sentence = format!(
+            "of {longest_run}, it got {on_time} wholly on time, and {missed} still missed the train"
+        );
+        assert!(
+            include_str!("../../../README.md").contains(&sentence),
+            "README.md should say: {sentence}"
+        );
+    }
 }
 
 /// This also shows that each of the shuffled rounds above could be ridden on time.
@@ -168,7 +179,8 @@ fn rounds_that_are_on_time_stay_on_time() {
     for seed in 0..100 {
         let Sample { round, on_time, .. } = solvable_round(seed, 40, 5);
         assert_eq!(lateness(&ride(&round, &on_time, 0, 0)), (0, 0));
-        assert!(improve_and_check(&round, &on_time));
+        let left = improve_and_check(&round, &on_time, USUAL_LONGEST_RUN);
+        assert_eq!(left, (0, 0));
     }
 }
 
@@ -180,7 +192,7 @@ fn a_very_long_round_keeps_the_rules() {
             round, shuffled, ..
         } = solvable_round(1, stops, window);
         let start = Instant::now();
-        improve_and_check(&round, &shuffled);
+        improve_and_check(&round, &shuffled, USUAL_LONGEST_RUN);
         println!(
             "{stops} stops with {window} min windows: {:?}",
             start.elapsed()
