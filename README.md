@@ -58,7 +58,7 @@ A *move* takes a run of up to `longest_run` unpinned stops, and reverses it, put
 
 It's a local search, so it can stop short of the best order. The tests give it 100 shuffled rounds of 40 tins that could be ridden on time. With the usual `longest_run` of 3, it got 77 wholly on time, and 16 still missed the train. With one of 40, it got 89 wholly on time, and 1 still missed the train. So if a round is left late, try longer runs.
 
-A round of 40 takes about 3 ms, 200 take a second, and 600 half a minute.
+The time grows by at least the cube of the number of stops. With runs of 3, a round of 40 takes under 10 ms, 200 take a second or two, and 600 up to a minute and a half. With runs as long as the round, 40 take about 20 ms and 200 half a minute. To be able to stop a call by `stet::Limits::time`, build the crate with `--cancelable`.
 
 ## What's proved
 For every round and order that the library accepts:
@@ -86,4 +86,4 @@ The claims are in tiffin.stet. The terms that they use are all in src/rules.stet
 - The counts of test rounds that end on time or miss the train, which have to be exactly those above.
 - The wording of a refusal, and which fault it names if there are several.
 
-tests/ also compares the library with a slow, plain model. The running times above were measured by hand, and no test checks them. NOTES.md has the decisions that the spec left open.
+tests/ also compares the library with a slow, plain model. The running times and the time limit above were tried by hand, and no test checks them. NOTES.md has the decisions that the spec left open.
