@@ -54,7 +54,13 @@ cargo run --manifest-path hosts/rust/Cargo.toml
 ```
 
 ## How it chooses
-A *move* takes a run of up to `longest_run` unpinned stops, and reverses it, puts it anywhere else, or both. Stops pass a pinned one without shifting it. A move is kept if it doesn't add to the minutes by which the train is missed, and the round is *better*: less late at the doors in total, or else sooner at the station, or else with less riding. So if the given round misses the train, the result may too, even where one more minute at a door would catch it.
+A *move* takes a run of up to `longest_run` unpinned stops, and reverses it, puts it anywhere else, or both. Stops pass a pinned one without shifting it. The library keeps each move that makes the round *better*:
+- An order that catches the train is better than one that misses it, if its total lateness at the doors is no more than that of the order you gave.
+- Otherwise, a better order adds nothing to the minutes by which the train is missed, and is less late at the doors in total, or else sooner at the station, or else has less riding. So no minute at a door is spent just to miss the train by less.
+
+A round that's given with every window met keeps them all, even if that misses the train.
+
+The library first goes by the second rule alone, until no move helps. Only if that order misses the train does it go on by both. So the result is either that order, or one that catches a train which that order misses.
 
 It's a local search, so it can stop short of the best order. The tests give it 100 shuffled rounds of 40 tins that could be ridden on time. With the usual `longest_run` of 3, it got 77 wholly on time, and 16 still missed the train. With one of 40, it got 89 wholly on time, and 1 still missed the train. So if a round is left late, try longer runs.
 

@@ -29,15 +29,16 @@ export fn improve(round: Round, edit order: [Size], longest_run: RunLength) -> T
   claim rules.train_lateness(round, order) <= rules.train_lateness(round, old order)
 
   // The carrier isn't given a new order for nothing.
-  claim order == old order or rules.is_better(round, order, old order)
+  spec door_limit = rules.door_lateness(round, old order)
+  claim order == old order or rules.is_better(round, order, old order, door_limit)
 
   // No move that would improve it is left.
-  claim if succeeds { rules.is_settled(round, order, longest_run) }
+  claim if succeeds { rules.is_settled(round, order, longest_run, door_limit) }
 
   claim if succeeds { rules.is_timetable(round, order, result) }
 
   round.check_order(order)
-  improved = search.descend(round, order, longest_run)
+  improved = search.improved(round, order, longest_run)
 
   // A round meets every window exactly when its doors' lateness is 0, and that total hasn't grown.
   proof rules.on_time_is_no_lateness(round, order)

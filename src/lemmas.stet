@@ -100,13 +100,14 @@ pub spec fn none_helps_before(
   order: [Size],
   slots: [Int],
   longest_run: Int,
+  door_limit: Int,
   next: (Int, Int, Int),
 ) -> Bool {
   every move: Move {
     if move.fits(slots.size)
         and move.size <= longest_run
         and (move.from, move.size, move.to) < next {
-      not helps(round, order, slots, move)
+      not helps(round, order, slots, move, door_limit)
     }
   }
 }
@@ -116,13 +117,14 @@ pub proof fn rule_out(
   order: [Size],
   slots: [Int],
   longest_run: Int,
+  door_limit: Int,
   from: Int,
   size: Int,
   to: Int,
 ) {
-  claim if none_helps_before(round, order, slots, longest_run, (from, size, to))
-      and not helps(round, order, slots, Move { from, size, to, is_reversed: false })
-      and not helps(round, order, slots, Move { from, size, to, is_reversed: true }) {
-    none_helps_before(round, order, slots, longest_run, (from, size, to + 1))
+  claim if none_helps_before(round, order, slots, longest_run, door_limit, (from, size, to))
+      and not helps(round, order, slots, Move { from, size, to, is_reversed: false }, door_limit)
+      and not helps(round, order, slots, Move { from, size, to, is_reversed: true }, door_limit) {
+    none_helps_before(round, order, slots, longest_run, door_limit, (from, size, to + 1))
   }
 }

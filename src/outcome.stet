@@ -27,10 +27,20 @@ pub fn Outcome.after(round: Round, last: Progress) -> Outcome {
   }
 }
 
-// The doors come first, but never at the cost of more lateness for the train, since missing it
-// makes every lunch late. Catching a train that `other` misses doesn't make up for a later door.
-pub fn Outcome.beats(self, other: Outcome) -> Bool {
+// Missing the train makes every lunch late, so catching it is worth a total of up to `door_limit`
+// at the doors. Otherwise the doors come first, but never at the cost of more lateness for the
+// train.
+pub fn Outcome.beats(self, other: Outcome, door_limit: i128) -> Bool {
+  if @train_lateness == 0 and other.train_lateness > 0 and @door_lateness <= door_limit {
+    return true
+  }
+
   @train_lateness <= other.train_lateness
     and (@door_lateness, @station_arrival, @riding)
       < (other.door_lateness, other.station_arrival, other.riding)
+}
+
+// No order that's later than this at the doors beats this one.
+pub fn Outcome.most_lateness_to_beat(self, door_limit: i128) -> i128 {
+  if @train_lateness > 0 { max(@door_lateness, door_limit) } else { @door_lateness }
 }

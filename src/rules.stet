@@ -143,7 +143,11 @@ pub spec fn merits(round: Round, order: [Size]) -> (Int, Int, Int) {
   (door_lateness(round, order), arrival(round, order, order.size), riding(round, order))
 }
 
-pub spec fn is_better(round: Round, order: [Size], other: [Size]) -> Bool {
+// `door_limit` is the total lateness at the doors that catching the train is worth.
+pub spec fn is_better(round: Round, order: [Size], other: [Size], door_limit: Int) -> Bool {
+  saves_train = catches_train(round, order) and not catches_train(round, other)
+  if saves_train and door_lateness(round, order) <= door_limit { return true }
+
   train_lateness(round, order) <= train_lateness(round, other)
     and merits(round, order) < merits(round, other)
 }
@@ -184,16 +188,18 @@ pub spec fn Move.applied(self, order: [Size], slots: [Int]) -> [Size] {
   })
 }
 
-pub spec fn helps(round: Round, order: [Size], slots: [Int], move: Move) -> Bool {
+pub spec fn helps(round: Round, order: [Size], slots: [Int], move: Move, door_limit: Int) -> Bool {
   opaque
 
-  is_better(round, move.applied(order, slots), order)
+  is_better(round, move.applied(order, slots), order, door_limit)
 }
 
 // True if no move of up to `longest_run` stops makes the order better.
-pub spec fn is_settled(round: Round, order: [Size], longest_run: Int) -> Bool {
+pub spec fn is_settled(round: Round, order: [Size], longest_run: Int, door_limit: Int) -> Bool {
   slots = slots_of(round, order)
   every move: Move {
-    if move.fits(slots.size) and move.size <= longest_run { not helps(round, order, slots, move) }
+    if move.fits(slots.size) and move.size <= longest_run {
+      not helps(round, order, slots, move, door_limit)
+    }
   }
 }

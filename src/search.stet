@@ -10,48 +10,83 @@ import ./rules { are_slots_in, helps }
 pub type RunLength = Int where it >= 1
 
 // What every step of the search keeps true of the order that it was given.
-pub spec fn is_improved(round: Round, given: [Size], order: [Size]) -> Bool {
+pub spec fn is_improved(round: Round, given: [Size], order: [Size], door_limit: Int) -> Bool {
   is_permutation(order, given)
     and round.fits(order)
     and rules.keeps_pins(round, given, order)
-    and (order == given or rules.is_better(round, order, given))
+    and (order == given or rules.is_better(round, order, given, door_limit))
 }
 
 // `order` is the best that has been found so far.
 type Search {
   round: read Round,
+  // The total lateness at the doors that catching the train is worth.
+  door_limit: i128,
   slots: List<Size>,
   order: List<Size>,
   trail: List<Progress>,
   outcome: Outcome,
+  // Every move is checked against this, so it's worked out just once for each order.
+  most_lateness: i128,
 }
   claim @round.fits(@order), are_slots_in(@slots, @order.size)
   claim every at, household in @order {
     @slots.has(at) == not @round.households[household].is_pinned
   }
   claim is_trail_of(@trail, @round, @order), @outcome.is_true_of(@round, @order)
+  claim @most_lateness == @outcome.most_lateness_to_beat(@door_limit)
   claim every method { @continues(old self) }
 
-// Returns an order that no move improves.
-pub fn descend(round: Round, given: [Size], longest_run: RunLength) -> List<Size> {
+// Returns an order that no move improves, where the train is worth the given order's total
+// lateness at the doors.
+pub fn improved(round: Round, given: [Size], longest_run: RunLength) -> List<Size> {
   proved require round.fits(given)
-  claim is_improved(round, given, result)
-  claim rules.is_settled(round, result, longest_run)
+
+  spec door_limit = rules.door_lateness(round, given)
+  claim is_improved(round, given, result, door_limit)
+  claim rules.is_settled(round, result, longest_run, door_limit)
+
+  // Carriers learn their rounds by heart, and trading for the train any sooner would change orders
+  // that catch it anyway. So the first descent gives up nothing at the doors.
+  (order, outcome) = descend(round, given, longest_run, door_limit: 0)
+  if outcome.train_lateness == 0 { return order }
+
+  given_lateness = trail_of(round, given)[given.size].lateness
+  descend(round, order, longest_run, door_limit: given_lateness).0
+}
+
+// Returns an order that no move improves, and its outcome.
+fn descend(
+  round: Round,
+  given: [Size],
+  longest_run: RunLength,
+  door_limit: i128,
+) -> (List<Size>, Outcome) {
+  proved require round.fits(given)
+  claim is_improved(round, given, result.0, door_limit), result.1.is_true_of(round, result.0)
+  claim rules.is_settled(round, result.0, longest_run, door_limit)
 
   slots = slots_of(round, given)
   trail = trail_of(round, given)
   outcome = Outcome.after(round, trail[given.size])
-  var search = Search { round, slots, order: given, trail, outcome }
+  most_lateness = outcome.most_lateness_to_beat(door_limit)
+  var search = Search { round, door_limit, slots, order: given, trail, outcome, most_lateness }
   loop {
     invariant identical(search.round, round),
+      search.door_limit == door_limit,
       search.slots == rules.slots_of(round, given),
-      is_improved(round, given, search.order)
-    decreases (search.outcome.door_lateness, search.outcome.station_arrival, search.outcome.riding)
+      is_improved(round, given, search.order, door_limit)
+    decreases (
+      search.outcome.train_lateness,
+      search.outcome.door_lateness,
+      search.outcome.station_arrival,
+      search.outcome.riding,
+    )
 
     before = search.outcome
     search.sweep(longest_run)
     proof rules.same_slots(round, given, search.order)
-    if not search.outcome.beats(before) { return search.order }
+    if not search.outcome.beats(before, door_limit) { return (search.order, search.outcome) }
   }
 }
 
@@ -66,7 +101,16 @@ fn Search.sweep(edit self, longest_run: RunLength) {
 
         @make_if_better(Move { from, size, to, is_reversed: false })
         @make_if_better(Move { from, size, to, is_reversed: true })
-        proof rules.rule_out(old @round, old @order, old @slots, longest_run, from, size, to)
+        proof rules.rule_out(
+          old @round,
+          old @order,
+          old @slots,
+          longest_run,
+          @door_limit,
+          from,
+          size,
+          to,
+        )
       }
     }
   }
@@ -79,37 +123,42 @@ spec fn Search.has_ruled_out(
   longest_run: Int,
   next: (Int, Int, Int),
 ) -> Bool {
-  rules.is_better(@round, @order, earlier.order)
-    or rules.none_helps_before(earlier.round, earlier.order, earlier.slots, longest_run, next)
+  rules.is_better(@round, @order, earlier.order, @door_limit)
+    or rules.none_helps_before(
+      earlier.round, earlier.order, earlier.slots, longest_run, @door_limit, next,
+    )
 }
 
 spec fn Search.continues(self, earlier: Search) -> Bool {
   identical(@round, earlier.round)
+    and @door_limit == earlier.door_limit
     and @slots == earlier.slots
-    and is_improved(@round, earlier.order, @order)
+    and is_improved(@round, earlier.order, @order, @door_limit)
 }
 
 fn Search.make_if_better(edit self, move: Move) {
   proved require move.meaning().fits(@slots.size)
-  claim rules.is_better(@round, @order, old @order)
-    == helps(@round, old @order, @slots, move.meaning())
+  claim rules.is_better(@round, @order, old @order, @door_limit)
+    == helps(@round, old @order, @slots, move.meaning(), @door_limit)
 
   if not @would_help(move) { return }
 
   move.apply(edit @order, @slots)
   @trail = trail_of(@round, @order)
   @outcome = Outcome.after(@round, @trail[@order.size])
+  @most_lateness = @outcome.most_lateness_to_beat(@door_limit)
 }
 
 // Rides the round that a move would make, without making it. It starts at the first stop that
 // changes, and gives up as soon as the move is sure not to help.
 fn Search.would_help(self, move: Move) -> Bool {
   proved require move.meaning().fits(@slots.size)
-  claim result == helps(@round, @order, @slots, move.meaning())
+  claim result == helps(@round, @order, @slots, move.meaning(), @door_limit)
 
   spec moved = move.meaning().applied(@order, @slots)
   proof move.meaning().describe(@order, @slots)
-  prove helps(@round, @order, @slots, move.meaning()) == rules.is_better(@round, moved, @order)
+  prove helps(@round, @order, @slots, move.meaning(), @door_limit)
+    == rules.is_better(@round, moved, @order, @door_limit)
   prove every at in 0..@slots[move.first()] { moved[at] == @order[at] }
   prove every at in @slots[move.end() - 1] + 1..@order.size { moved[at] == @order[at] }
   proof rules.same_start(@round, moved, @order, @slots[move.first()])
@@ -137,10 +186,10 @@ fn Search.would_help(self, move: Move) -> Bool {
     prove household == moved[at]
     proof rules.lateness_only_grows(@round, moved, at + 1)
     progress = progress.collect(@round, household)
-    if progress.lateness > @outcome.door_lateness { return false }
+    if progress.lateness > @most_lateness { return false }
   }
 
   outcome = Outcome.after(@round, progress)
   prove outcome.is_true_of(@round, moved)
-  outcome.beats(@outcome)
+  outcome.beats(@outcome, @door_limit)
 }

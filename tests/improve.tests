@@ -13,12 +13,6 @@ fn improved(round: Round, order: [Size], longest_run: Int = usual_longest_run) -
   changed
 }
 
-// Returns the doors' total lateness, and then the train's.
-fn lateness(round: Round, order: [Size]) -> (Int, Int) {
-  ride = model.ride(round, order)
-  (ride.door_lateness, ride.train_lateness)
-}
-
 test "a zigzag is straightened" {
   round = on_a_road([1, 2, 3, 4, 0, 5], [any_time; 4])
   expect improved(round, [2, 0, 3, 1]) == [0, 1, 2, 3]
@@ -61,16 +55,6 @@ test "the train and the doors aren't traded for each other" {
   expect improved(on_a_road(marks, households, train_time: 5), [0, 1]) == [0, 1]
   expect improved(on_a_road(marks, households, train_time: 5), [1, 0]) == [1, 0]
   expect improved(on_a_road(marks, households, train_time: 6), [0, 1]) == [1, 0]
-}
-
-// This is NOTES.md's first open question. The spec allows either order.
-test "the doors come first, even where a minute at one would catch the train" {
-  households = [window(6, 9), window(5, 7), window(3, 6)]
-  round = on_a_road([2, 4, 0, 0, 6], households, train_time: 10)
-  expect improved(round, [0, 1, 2]) == [2, 1, 0]
-  expect lateness(round, [0, 1, 2]) == (7, 8)
-  expect lateness(round, [2, 1, 0]) == (0, 3)
-  expect lateness(round, [2, 0, 1]) == (1, 0)
 }
 
 test "an order that's as good as any other is left alone" {

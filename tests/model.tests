@@ -67,14 +67,36 @@ pub fn Ride.is_better(self, other: Ride) -> Bool {
   saved > 0 or (saved == 0 and @riding < other.riding)
 }
 
-// Makes each move on a copy, and rides the whole of it.
+// True if this catches a train that `other` misses, with the doors no later in total than `given`.
+pub fn Ride.saves_train(self, other: Ride, given: Ride) -> Bool {
+  @train_lateness == 0 and other.train_lateness > 0 and @door_lateness <= given.door_lateness
+}
+
+// The answer from before the train came first, which carriers know by heart.
+pub fn doors_first(round: Round, given: [Size], longest_run: Size) -> List<Size> {
+  settled(round, given, longest_run, (trial, best) => trial.is_better(best))
+}
+
 pub fn improved(round: Round, given: [Size], longest_run: Size) -> List<Size> {
-  var order = copy given
+  as_given = ride(round, given)
+  settled(round, doors_first(round, given, longest_run), longest_run, (trial, best) => {
+    trial.saves_train(best, as_given) or trial.is_better(best)
+  })
+}
+
+// Makes each move on a copy, and rides the whole of it.
+fn settled(
+  round: Round,
+  first: [Size],
+  longest_run: Size,
+  is_kept: fn(Ride, Ride) -> Bool,
+) -> List<Size> {
+  var order = copy first
   loop {
     before = order
     for move in all_moves(round, longest_run) {
       trial = moved(round, order, move)
-      if ride(round, trial).is_better(ride(round, order)) { order = trial }
+      if is_kept(ride(round, trial), ride(round, order)) { order = trial }
     }
 
     if order == before { return order }

@@ -1,0 +1,98 @@
+// The train comes before the doors, within the given order's total lateness at them.
+
+import ./model
+import ./samples { on_a_road, window }
+import /src/round { Household, Minutes, Round }
+import /src/timetable { LateStop, Timetable }
+import /tiffin { improve }
+
+fn improved(round: Round, given: [Size], longest_run: Int = 3) -> (List<Size>, Timetable) {
+  var order = copy given
+  times = improve(round, edit order, longest_run)
+  (order, times)
+}
+
+// Returns the doors' total lateness, and then the train's.
+fn lateness(round: Round, order: [Size]) -> (Int, Int) {
+  ride = model.ride(round, order)
+  (ride.door_lateness, ride.train_lateness)
+}
+
+// [2, 1, 0] meets every window and is at the station by 13. [2, 0, 1] is there by 10.
+fn three_minutes_for_one(train_time: Minutes) -> Round {
+  on_a_road([2, 4, 0, 0, 6], [window(6, 9), window(5, 7), window(3, 6)], train_time)
+}
+
+test "a minute at a door is spent to catch the train" {
+  round = three_minutes_for_one(train_time: 10)
+  expect lateness(round, [0, 1, 2]) == (7, 8)
+  expect model.doors_first(round, [0, 1, 2], 3) == [2, 1, 0]
+
+  (order, times) = improved(round, [0, 1, 2])
+  expect order == [2, 0, 1]
+  expect times.visits.map(visit => visit.arrival) == [0, 5, 8]
+  expect times.late_stops == [LateStop { household: 1, minutes: 1 }]
+  expect (times.station_arrival, times.train_lateness) == (10, 0)
+}
+
+test "a round that's given with every window met keeps them, and misses the train" {
+  (order, times) = improved(three_minutes_for_one(train_time: 10), [2, 1, 0])
+  expect order == [2, 1, 0]
+  expect times.late_stops.is_empty() and times.train_lateness == 3
+}
+
+test "no minute at a door is spent to miss the train by less" {
+  round = three_minutes_for_one(train_time: 9)
+  expect lateness(round, [2, 0, 1]) == (1, 1)
+
+  (order, times) = improved(round, [0, 1, 2])
+  expect order == [2, 1, 0]
+  expect times.late_stops.is_empty() and times.train_lateness == 4
+}
+
+test "a pinned stop isn't moved to catch the train" {
+  var round = three_minutes_for_one(train_time: 10)
+  round.households[1] = Household { ..round.households[1], is_pinned: true }
+  (order, times) = improved(round, [0, 1, 2])
+  expect order == [2, 1, 0]
+  expect times.late_stops.is_empty() and times.train_lateness == 3
+}
+
+// Only [0, 2, 1] catches the train, and it's 2 minutes late at the doors.
+fn caught_for_two_minutes() -> Round {
+  on_a_road([1, 3, 2, 0, 6], [window(8, 9), window(7, 8), window(9, 12)], train_time: 13)
+}
+
+test "the train is worth exactly the given total at the doors" {
+  round = caught_for_two_minutes()
+  expect lateness(round, [0, 1, 2]) == (2, 2)
+  expect model.doors_first(round, [0, 1, 2], 3) == [1, 0, 2]
+
+  (order, times) = improved(round, [0, 1, 2])
+  expect order == [0, 2, 1]
+  expect times.visits.map(visit => visit.arrival) == [1, 9, 10]
+  expect times.late_stops == [LateStop { household: 1, minutes: 2 }]
+  expect (times.station_arrival, times.train_lateness) == (13, 0)
+}
+
+test "the train isn't worth a minute more than the given total" {
+  round = caught_for_two_minutes()
+  expect lateness(round, [1, 2, 0]) == (1, 2)
+
+  (order, times) = improved(round, [1, 2, 0])
+  expect order == [1, 0, 2]
+  expect times.late_stops.is_empty() and times.train_lateness == 1
+}
+
+test "once the train is caught, the order goes on improving" {
+  round = on_a_road([3, 5, 2, 0, 6], [window(6, 9), window(2, 5), window(5, 6)], train_time: 11)
+  expect lateness(round, [0, 1, 2]) == (8, 4)
+  expect lateness(round, [0, 2, 1]) == (6, 0)
+  expect model.doors_first(round, [0, 1, 2], 3) == [1, 0, 2]
+
+  (order, times) = improved(round, [0, 1, 2])
+  expect order == [2, 0, 1]
+  expect times.visits.map(visit => visit.arrival) == [2, 6, 8]
+  expect times.late_stops == [LateStop { household: 1, minutes: 3 }]
+  expect (times.station_arrival, times.train_lateness) == (9, 0)
+}
