@@ -1,7 +1,7 @@
 // The train comes before the doors, within the given order's total lateness at them.
 
 import ./model
-import ./samples { on_a_road, window }
+import ./samples { Sample, Scale, on_a_road, window }
 import /src/round { Household, Minutes, Round }
 import /src/timetable { LateStop, Timetable }
 import /tiffin { improve }
@@ -95,4 +95,56 @@ test "once the train is caught, the order goes on improving" {
   expect times.visits.map(visit => visit.arrival) == [2, 6, 8]
   expect times.late_stops == [LateStop { household: 1, minutes: 3 }]
   expect (times.station_arrival, times.train_lateness) == (9, 0)
+}
+
+// A sample's own train is seldom one move away, so this has it leave just too soon for the order
+// that puts the doors first.
+fn near_miss(sample: Sample, longest_run: Size, minutes: Int) -> (Round, List<Size>) {
+  var (round, given) = sample.make()
+  round.train_time = 0
+  missed_by = model.ride(round, model.doors_first(round, given, longest_run)).train_lateness
+  round.train_time = u32((missed_by - minutes).clamp(0, u32.max_value()))
+  (round, given)
+}
+
+// Checks the rules about the train by the plain model, and returns whether they changed the answer.
+fn check_near_miss(sample: Sample, longest_run: Size, minutes: Int) -> Bool {
+  (round, given) = near_miss(sample, longest_run, minutes)
+  (order, _) = improved(round, given, longest_run)
+  expect order == model.improved(round, given, longest_run)
+
+  before = model.ride(round, given)
+  after = model.ride(round, order)
+  expect after.door_lateness <= before.door_lateness
+  expect after.train_lateness <= before.train_lateness
+  for move in model.all_moves(round, longest_run) {
+    trial = model.ride(round, model.moved(round, order, move))
+    expect not trial.saves_train(after, before) and not trial.is_better(after)
+  }
+
+  known = model.doors_first(round, given, longest_run)
+  expect order == known or after.saves_train(model.ride(round, known), before)
+  order != known
+}
+
+type RunLength = Int where 1 <= it <= 10
+type Margin = Int where 0 <= it <= 5
+
+test "the rules hold where the train is only just missed" (
+  sample: Sample,
+  run: RunLength,
+  minutes: Margin,
+) {
+  _ = check_near_miss(sample, run, minutes)
+}
+
+// At the huge scale, few rounds end by the latest time that a train can have.
+test "some near misses are caught and some aren't" {
+  scale = each(Scale.tiny, Scale.city)
+  var caught = 0
+  for seed in 0..100 {
+    if check_near_miss(Sample { seed: u32(seed), stops: 4, scale }, 3, 1) { caught += 1 }
+  }
+
+  expect 0 < caught < 100
 }

@@ -123,6 +123,29 @@ fn check_timetable(round: &Round, order: &[usize], timetable: &Timetable) {
     assert_eq!(*timetable, expected);
 }
 
+/// Checks that no move catches the train with a total of `door_limit` or less at the doors.
+fn check_train_is_out_of_reach(round: &Round, order: &[usize], longest_run: i64, door_limit: i128) {
+    let is_free = |household: &usize| !round.households[*household].is_pinned;
+    let free: Vec<usize> = order.iter().copied().filter(is_free).collect();
+    for size in 1..=free.len().min(longest_run as usize) {
+        for from in 0..=free.len() - size {
+            let mut rest = free.clone();
+            let run: Vec<usize> = rest.drain(from..from + size).collect();
+            for run in [run.clone(), run.into_iter().rev().collect()] {
+                for to in 0..=rest.len() {
+                    let mut moved = order.to_vec();
+                    let stops = rest[..to].iter().chain(&run).chain(&rest[to..]);
+                    for (slot, &stop) in moved.iter_mut().filter(|slot| is_free(slot)).zip(stops) {
+                        *slot = stop;
+                    }
+                    let (at_doors, at_train) = lateness(&ride(round, &moved, 0, 0));
+                    assert!(at_train > 0 || at_doors > door_limit, "{moved:?}");
+                }
+            }
+        }
+    }
+}
+
 /// Improves an order, checks the spec's rules, and returns the lateness that's left.
 fn improve_and_check(round: &Round, given: &[usize], longest_run: i64) -> (i128, i64) {
     let mut order = given.to_vec();
@@ -136,6 +159,9 @@ fn improve_and_check(round: &Round, given: &[usize], longest_run: i64) -> (i128,
     check_timetable(round, given, &before);
     assert!(after.door_lateness <= before.door_lateness);
     assert!(after.train_lateness <= before.train_lateness);
+    if after.train_lateness > 0 {
+        check_train_is_out_of_reach(round, &order, longest_run, before.door_lateness);
+    }
 
     order.sort();
     assert!(order.into_iter().eq(0..given.len()));
@@ -182,6 +208,20 @@ fn rounds_that_are_on_time_stay_on_time() {
         let left = improve_and_check(&round, &on_time, USUAL_LONGEST_RUN);
         assert_eq!(left, (0, 0));
     }
+}
+
+/// Before the train came first, 85 of these missed it.
+#[test]
+fn with_a_kitchen_running_behind_the_train_is_caught_where_a_move_can() {
+    let mut missed = 0;
+    for seed in 0..200 {
+        let mut sample = solvable_round(seed, 30, 5);
+        let kitchen = &mut sample.round.households[seed as usize % 30];
+        (kitchen.ready, kitchen.due) = (kitchen.ready + 15, kitchen.due + 15);
+        let (_, at_train) = improve_and_check(&sample.round, &sample.on_time, USUAL_LONGEST_RUN);
+        missed += usize::from(at_train > 0);
+    }
+    assert_eq!(missed, 77);
 }
 
 #[test]
