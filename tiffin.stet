@@ -35,6 +35,12 @@ export fn improve(round: Round, edit order: [Size], longest_run: RunLength) -> T
   // No move that would improve it is left.
   claim if succeeds { rules.is_settled(round, order, longest_run, door_limit) }
 
+  // The train is missed only if no move would catch it, with the doors no later than they were
+  // given.
+  claim if succeeds and not rules.catches_train(round, order) {
+    rules.is_train_out_of_reach(round, old order, order, longest_run)
+  }
+
   claim if succeeds { rules.is_timetable(round, order, result) }
 
   round.check_order(order)

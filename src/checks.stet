@@ -138,6 +138,35 @@ pub proof fn leeway_is_the_limit(
   rules.earlier_is_harmless(round, order, at, latest + 1, visit.arrival + delay)
 }
 
+// What counts as better, case by case, in the numbers that a planner sees.
+pub proof fn better_puts_the_train_first(
+  round: Round,
+  order: [Size],
+  times: Timetable,
+  other: [Size],
+  other_times: Timetable,
+  door_limit: Int,
+) {
+  require rules.is_timetable(round, order, times), rules.is_timetable(round, other, other_times)
+
+  spec is_better = rules.is_better(round, order, other, door_limit)
+  spec extra_at_doors = times.door_lateness - other_times.door_lateness
+  spec extra_at_station = times.station_arrival - other_times.station_arrival
+  spec is_quicker =
+    extra_at_station < 0 or (extra_at_station == 0 and times.riding < other_times.riding)
+  spec wins_at_doors = extra_at_doors < 0 or (extra_at_doors == 0 and is_quicker)
+
+  claim is_better == match (times.train_lateness == 0, other_times.train_lateness == 0) {
+    (true, false) => extra_at_doors <= 0 or times.door_lateness <= door_limit
+    (false, true) => false
+    (true, true) => wins_at_doors
+    (false, false) => wins_at_doors and extra_at_station <= 0
+  }
+
+  // With a limit of 0, nothing is given up at the doors.
+  claim if is_better and door_limit == 0 { extra_at_doors <= 0 }
+}
+
 // A move really is a run cut out of the unpinned stops and pasted back among the rest.
 pub proof fn move_cuts_and_pastes(round: Round, order: [Size], move: rules.Move) {
   require round.fits(order), move.fits(rules.slots_of(round, order).size)

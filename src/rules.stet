@@ -203,3 +203,20 @@ pub spec fn is_settled(round: Round, order: [Size], longest_run: Int, door_limit
     }
   }
 }
+
+// True if each move that would catch the train leaves the doors later in total than `given` does.
+// This doesn't go by `is_better`, so that a slip there can't excuse a missed train.
+pub spec fn is_train_out_of_reach(
+  round: Round,
+  given: [Size],
+  order: [Size],
+  longest_run: Int,
+) -> Bool {
+  slots = slots_of(round, order)
+  every move: Move {
+    moved = move.applied(order, slots)
+    if move.fits(slots.size) and move.size <= longest_run and catches_train(round, moved) {
+      door_lateness(round, moved) > door_lateness(round, given)
+    }
+  }
+}
