@@ -41,6 +41,13 @@ export fn improve(round: Round, edit order: [Size], longest_run: RunLength) -> T
     rules.is_train_out_of_reach(round, old order, order, longest_run)
   }
 
+  // Carriers learn their rounds by heart, so the order that gives up nothing at the doors is passed
+  // over only to catch the train.
+  claim if succeeds {
+    doors_first = search.descend(round, old order, longest_run, door_limit: 0).0
+    order == doors_first or rules.saves_train(round, order, doors_first)
+  }
+
   claim if succeeds { rules.is_timetable(round, order, result) }
 
   round.check_order(order)

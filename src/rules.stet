@@ -138,6 +138,10 @@ pub spec fn catches_train(round: Round, order: [Size]) -> Bool {
   arrival(round, order, order.size) <= round.train_time
 }
 
+pub spec fn saves_train(round: Round, order: [Size], other: [Size]) -> Bool {
+  catches_train(round, order) and not catches_train(round, other)
+}
+
 // What the search goes by, most important first.
 pub spec fn merits(round: Round, order: [Size]) -> (Int, Int, Int) {
   (door_lateness(round, order), arrival(round, order, order.size), riding(round, order))
@@ -145,8 +149,7 @@ pub spec fn merits(round: Round, order: [Size]) -> (Int, Int, Int) {
 
 // `door_limit` is the total lateness at the doors that catching the train is worth.
 pub spec fn is_better(round: Round, order: [Size], other: [Size], door_limit: Int) -> Bool {
-  saves_train = catches_train(round, order) and not catches_train(round, other)
-  if saves_train and door_lateness(round, order) <= door_limit { return true }
+  if saves_train(round, order, other) and door_lateness(round, order) <= door_limit { return true }
 
   train_lateness(round, order) <= train_lateness(round, other)
     and merits(round, order) < merits(round, other)

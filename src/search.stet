@@ -17,6 +17,18 @@ pub spec fn is_improved(round: Round, given: [Size], order: [Size], door_limit: 
     and (order == given or rules.is_better(round, order, given, door_limit))
 }
 
+// An order that's settled with the doors first is changed only if that catches the train.
+spec fn changes_only_for_train(
+  round: Round,
+  given: [Size],
+  order: [Size],
+  longest_run: Int,
+) -> Bool {
+  not rules.is_settled(round, given, longest_run, door_limit: 0)
+    or order == given
+    or rules.saves_train(round, order, given)
+}
+
 // `order` is the best that has been found so far.
 type Search {
   round: read Round,
@@ -46,6 +58,9 @@ pub fn improved(round: Round, given: [Size], longest_run: RunLength) -> List<Siz
   claim is_improved(round, given, result, door_limit)
   claim rules.is_settled(round, result, longest_run, door_limit)
 
+  spec doors_first = descend(round, given, longest_run, door_limit: 0).0
+  claim result == doors_first or rules.saves_train(round, result, doors_first)
+
   // Carriers learn their rounds by heart, and trading for the train any sooner would change orders
   // that catch it anyway. So the first descent gives up nothing at the doors.
   (order, outcome) = descend(round, given, longest_run, door_limit: 0)
@@ -56,7 +71,7 @@ pub fn improved(round: Round, given: [Size], longest_run: RunLength) -> List<Siz
 }
 
 // Returns an order that no move improves, and its outcome.
-fn descend(
+pub fn descend(
   round: Round,
   given: [Size],
   longest_run: RunLength,
@@ -65,6 +80,7 @@ fn descend(
   proved require round.fits(given)
   claim is_improved(round, given, result.0, door_limit), result.1.is_true_of(round, result.0)
   claim rules.is_settled(round, result.0, longest_run, door_limit)
+  claim changes_only_for_train(round, given, result.0, longest_run)
 
   slots = slots_of(round, given)
   trail = trail_of(round, given)
@@ -75,7 +91,8 @@ fn descend(
     invariant identical(search.round, round),
       search.door_limit == door_limit,
       search.slots == rules.slots_of(round, given),
-      is_improved(round, given, search.order, door_limit)
+      is_improved(round, given, search.order, door_limit),
+      changes_only_for_train(round, given, search.order, longest_run)
     decreases (
       search.outcome.train_lateness,
       search.outcome.door_lateness,
@@ -92,12 +109,15 @@ fn descend(
 
 // Tries each move once.
 fn Search.sweep(edit self, longest_run: RunLength) {
+  proved require @slots == rules.slots_of(@round, @order)
   claim @has_ruled_out(old self, longest_run, (@slots.size, 0, 0))
+  claim changes_only_for_train(@round, old @order, @order, longest_run)
 
   for from in 0..@slots.size {
     for size in 1..min(longest_run, @slots.size - from) + 1 {
       for to in 0..@slots.size - size + 1 {
         invariant @continues(old self), @has_ruled_out(old self, longest_run, (from, size, to))
+        invariant changes_only_for_train(@round, old @order, @order, longest_run)
 
         @make_if_better(Move { from, size, to, is_reversed: false })
         @make_if_better(Move { from, size, to, is_reversed: true })
@@ -140,6 +160,9 @@ fn Search.make_if_better(edit self, move: Move) {
   proved require move.meaning().fits(@slots.size)
   claim rules.is_better(@round, @order, old @order, @door_limit)
     == helps(@round, old @order, @slots, move.meaning(), @door_limit)
+  claim @order == old @order
+    or rules.saves_train(@round, @order, old @order)
+    or helps(@round, old @order, @slots, move.meaning(), 0)
 
   if not @would_help(move) { return }
 
