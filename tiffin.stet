@@ -42,10 +42,11 @@ export fn improve(round: Round, edit order: [Size], longest_run: RunLength) -> T
   }
 
   // Carriers learn their rounds by heart, so the order that gives up nothing at the doors is passed
-  // over only to catch the train.
+  // over only to catch the train. This avoids `saves_train`, which `is_better` also goes by.
   claim if succeeds {
     doors_first = search.descend(round, old order, longest_run, door_limit: 0).0
-    order == doors_first or rules.saves_train(round, order, doors_first)
+    order == doors_first
+      or (rules.catches_train(round, order) and not rules.catches_train(round, doors_first))
   }
 
   claim if succeeds { rules.is_timetable(round, order, result) }

@@ -97,6 +97,15 @@ test "once the train is caught, the order goes on improving" {
   expect (times.station_arrival, times.train_lateness) == (9, 0)
 }
 
+test "an order that caught the train with the doors first is the one that's still returned" {
+  // Trading for the train from the first move on would end at [3, 1, 2, 0], which is just as good.
+  households = [window(5, 9), window(2, 5), window(6, 9), window(1, 3)]
+  round = on_a_road([3, 0, 0, 1, 0, 6], households, train_time: 12)
+  expect lateness(round, [0, 1, 2, 3]) == (9, 2)
+  expect model.doors_first(round, [0, 1, 2, 3], 3) == [1, 3, 2, 0]
+  expect improved(round, [0, 1, 2, 3]).0 == [1, 3, 2, 0]
+}
+
 // A sample's own train is seldom one move away, so this has it leave just too soon for the order
 // that puts the doors first.
 fn near_miss(sample: Sample, longest_run: Size, minutes: Int) -> (Round, List<Size>) {
