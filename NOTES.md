@@ -1,7 +1,7 @@
 # Notes
 
 ## Open questions about the spec
-None.
+- **Should a move from the given order count too, when the result misses the train?** Today only moves from the result do, since the rule is about "one more move" and no other answer may change. But the search can pass by a move that would have caught the train at the outset. One four-stop round in tests/train.tests is given 8 minutes late at the doors and 2 for the train, and comes back as 4 and 1, though one move from the given order gives 4 and 0. Trying those moves too would catch a few more trains, and change those carriers' orders.
 
 ## Rules that must always hold
 1. Every household is visited exactly once.

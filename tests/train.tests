@@ -106,6 +106,16 @@ test "an order that caught the train with the doors first is the one that's stil
   expect improved(round, [0, 1, 2, 3]).0 == [1, 3, 2, 0]
 }
 
+// This is NOTES.md's open question.
+test "the move that would catch the train is looked for from the result, not from the given order" {
+  households = [window(8, 11), window(1, 5), window(5, 7), window(10, 14)]
+  round = on_a_road([5, 5, 1, 2, 0, 6], households, train_time: 15)
+  expect improved(round, [0, 1, 2, 3]).0 == [2, 1, 0, 3]
+  expect lateness(round, [0, 1, 2, 3]) == (8, 2)
+  expect lateness(round, [2, 1, 0, 3]) == (4, 1)
+  expect lateness(round, [1, 2, 3, 0]) == (4, 0)
+}
+
 // A sample's own train is seldom one move away, so this has it leave just too soon for the order
 // that puts the doors first.
 fn near_miss(sample: Sample, longest_run: Size, minutes: Int) -> (Round, List<Size>) {
