@@ -72,6 +72,8 @@ For every round and order that the library accepts:
 - A round that met every window still does, and one that caught the train still does.
 - Neither the total lateness at the doors nor the lateness for the train increases.
 - The order changes only for a better one, and no single move would improve the result.
+- If the result misses the train, no single move from it would catch it without leaving the doors later in total than in the order you gave.
+- The result is the order that the library finds by the second rule alone, unless that order misses the train and the result catches it.
 - Every number in the timetable is exact. Each leg takes its travel time, and the carrier leaves a door as soon as the tin is ready and no sooner.
 - `late_stops` lists just the late stops, each with its minutes, and they add up to `door_lateness`.
 
@@ -79,7 +81,7 @@ For every call that passes the checks below:
 - An order is refused exactly when it doesn't list each household once, and is then left as it was. The household that the refusal names really is unknown, repeated or missing.
 - The call ends, and nothing overflows or panics, short of running out of memory.
 
-The claims are in tiffin.stet. The terms that they use are all in src/rules.stet, which calls none of the library's code. A term could itself be wrong, so src/checks.stet proves that those for the timetable and for a move agree with a second description of each.
+The claims are in tiffin.stet. The terms that they use are in src/rules.stet, which calls none of the library's code. The one exception is the order found by the second rule alone, which the claim takes from the library's own search. A term could itself be wrong, so src/checks.stet proves that those for the timetable, for a move and for *better* agree with a second description of each.
 
 **Where the proofs stop.** They're about the Stet code, and take the travel times and windows as given. They don't say that the order is the best one, that an on-time order is found when there is one, or how long a call takes.
 
@@ -89,6 +91,7 @@ The claims are in tiffin.stet. The terms that they use are all in src/rules.stet
 - The passing of values to and from Rust: each field of a round and of a timetable, each kind of refusal, and that a call which fails the checks above leaves the order alone.
 - That a call which is stopped by `stet::Limits::memory` leaves the order alone too.
 - The example above, which is run as it's written here, and what the planner prints.
+- That the order found by the second rule alone is the very one that the library returned before the train came first. The tests compare it with a plain model of that search.
 - The counts of test rounds that end on time or miss the train, which have to be exactly those above.
 - The wording of a refusal, and which fault it names if there are several.
 

@@ -13,6 +13,7 @@ export const usual_longest_run = 3
 
 // Rewrites the order until no move improves it, and returns the new order's timetable. The order
 // lists each household's number once. A move reverses or relocates up to `longest_run` stops.
+// Catching the train comes first, within the given order's total lateness at the doors.
 export fn improve(round: Round, edit order: [Size], longest_run: RunLength) -> Timetable
     fails BadOrder {
   claim terminates
