@@ -1,19 +1,23 @@
 # Notes
 
 ## Open questions about the spec
-- **Should a move from the given order count too, when the result misses the train?** Today only moves from the result do, since the rule is about "one more move" and no other answer may change. But the search can pass by a move that would have caught the train at the outset. One four-stop round in tests/train.tests is given 8 minutes late at the doors and 2 for the train, and comes back as 4 and 1, though one move from the given order gives 4 and 0. Trying those moves too would catch a few more trains, and change those carriers' orders.
+None.
 
 ## Rules that must always hold
-1. Every household is visited exactly once.
-2. A pinned stop keeps its place in the order.
+1. Every household is collected exactly once, by the carrier or by the relief.
+2. A pinned stop keeps its place in the order, and is never handed over. It comes one place sooner for each stop that's handed over from before it in the improved order.
 3. A round that met every window still does afterward, even if that misses the train. One that caught the train still does.
-4. Neither the doors' total lateness nor the minutes by which the train is missed is ever more than in the given order. The two are never added together.
+4. Neither the total lateness at all the doors nor the minutes by which either rider misses the train is ever more than in the given order. The two are never added together.
 5. The timetable is true: arrivals follow the one-way travel times and the waits for tins, and every late stop is reported with its exact minutes.
-6. A call that returns an error leaves the order as it was. A household that a refusal names really is unknown, repeated or missing.
+6. A call that returns an error leaves the order as it was, and sharing a round never rewrites it. A household that a refusal names really is unknown, repeated or missing.
 7. The search ends, and only when no move that it knows would improve the round.
-8. The train comes before the doors, within the given order's total lateness at the doors. A result never misses the train if one move from it would catch it with that total or less.
+8. The train comes before the doors, within the given order's total lateness at the doors. A result never misses the train if one move from it would catch it with that total or less. Only moves from the result count, and not those from the given order.
 9. No minute at a door is spent just to miss the train by less.
 10. Carriers learn their rounds by heart. So the answer is the one that putting the doors first gives, unless that one misses the train and the answer catches it.
+11. The relief never gets more tins than he has room for, and the carrier keeps at least one.
+12. The relief is sent only if that gets the carrier onto a train that the improved order misses. Otherwise the carrier rides that order.
+13. No allowed handover would leave fewer lunches missing the train. A handover is one stretch of the improved order's unpinned stops. It's allowed if the carrier then catches the train and rules 4 and 11 hold, so the relief may miss it.
+14. After a handover, each rider's stops are improved as a round of their own, and no more tins change hands. Rules 7 to 10 hold of each, with the order that the handover left him as the given one.
 
 ## Other rules that a user would notice
 - A window includes both its ends, and reaching the station in the minute that the train leaves catches it.
@@ -26,3 +30,6 @@
 - The caller chooses the longest run, and the suggested one is 3.
 - If several moves would catch the train, the first that's found is made, and the order goes on improving from there.
 - If an order has several faults, the refusal names the first unknown or repeated number in it, or else the lowest one that's missing.
+- The relief starts at the station, and sets off at his given time, which may be before the carrier's. He waits for tins and collects late ones as the carrier does.
+- Between handovers that leave as many lunches missing the train, ties go to the least lateness at the doors in total, then the fewest tins, then the earliest stretch, then forward.
+- The lunches that miss the train are all those of each rider who misses it, counted after both riders' stops are improved.
