@@ -46,9 +46,17 @@ pub fn Round.travel_time(self, from: Size, to: Size) -> Minutes {
   @travel[from * (@households.size + 2) + to]
 }
 
-// What following an order relies on: a stop for each household, and no number that isn't one.
+// The same round for a rider who sets off from the station, so its row is the start's row too.
+pub fn Round.from_station(self, start_time: Minutes) -> Round {
+  places = @households.size + 2
+  from_station = @travel[@station() * places..]
+  Round { ..self, travel: @travel[..@start() * places] + from_station + from_station, start_time }
+}
+
+// What following an order relies on: no more stops than households, and no number that isn't one.
+// A rider who shares the round has only some of them.
 pub spec fn Round.fits(self, order: [Size]) -> Bool {
-  order.size == @households.size and every household in order { household < @households.size }
+  order.size <= @households.size and every household in order { household < @households.size }
 }
 
 // Why an order was refused. Each case holds a household's number.
@@ -67,7 +75,7 @@ BadOrder is Shown {
 // Fails unless the order has every household exactly once, and nothing else.
 pub fn Round.check_order(self, order: [Size]) fails BadOrder {
   claim succeeds == rules.visits_each_once(self, order)
-  claim if succeeds { @fits(order) }
+  claim if succeeds { @fits(order) and order.size == @households.size }
   claim if fails fault { rules.has_fault(self, order, fault) }
 
   var is_seen = List.filled(@households.size, false)

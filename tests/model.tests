@@ -1,7 +1,7 @@
 // A slow, plain version of the library, which calls none of its code.
 
 import /src/moves { Move }
-import /src/round { Round }
+import /src/round { Minutes, Round }
 
 pub data Ride {
   // When each door is reached, and then the station.
@@ -101,4 +101,21 @@ fn settled(
 
     if order == before { return order }
   }
+}
+
+// A round of just these stops, for a rider who sets off from the place `start`. They're numbered
+// from 0, in the order that they're listed.
+pub fn own_round(round: Round, stops: [Size], start: Size, start_time: Minutes) -> Round {
+  count = round.households.size
+  places = stops + [start, count + 1]
+  Round {
+    households: stops.map(household => round.households[household]),
+    travel: places.flat_map(from => places.map(to => round.travel[from * (count + 2) + to])),
+    start_time,
+    train_time: round.train_time,
+  }
+}
+
+pub fn in_number_order(round: Round) -> List<Size> {
+  List<Size>.filled_by(round.households.size, household => household)
 }
