@@ -3,10 +3,12 @@
 must not panic
 
 import ./src/checks  // Nothing calls these, but a release proves what it imports.
+import ./src/handover { Relief }
+import ./src/outcome { Outcome }
 import ./src/round { BadOrder, Round }
 import ./src/rules
 import ./src/search { RunLength }
-import ./src/timetable { Timetable }
+import ./src/timetable { SharedRound, Timetable }
 
 // A `longest_run` that suits most rounds.
 export const usual_longest_run = 3
@@ -63,6 +65,25 @@ export fn improve(round: Round, edit order: [Size], longest_run: RunLength) -> T
   timetable = Timetable.of(round, improved)
   order.copy_from(improved)
   timetable
+}
+
+// Improves the order as `improve` does, but without rewriting it. If that misses the train, hands
+// one stretch of it to the relief, provided that the carrier then catches the train, and that
+// neither the doors' total lateness nor the relief's for the train is more than the given order's.
+export fn share(round: Round, order: [Size], longest_run: RunLength, relief: Relief) -> SharedRound
+    fails BadOrder {
+  round.check_order(order)
+  improved = search.improved(round, order, longest_run)
+  alone = Timetable.of(round, improved)
+  if alone.train_lateness == 0 { return SharedRound.of(alone, none) }
+
+  chosen = handover.best(round, improved, Outcome.of(round, order), relief)
+    else return SharedRound.of(alone, none)
+
+  relief_round = round.from_station(relief.start_time)
+  kept = search.improved(round, chosen.kept, longest_run)
+  taken = search.improved(relief_round, chosen.taken, longest_run)
+  SharedRound.of(Timetable.of(round, kept), Timetable.of(relief_round, taken))
 }
 
 // Returns the timetable of an order as it stands. The order lists each household's number once.

@@ -1,6 +1,6 @@
 // Decides whether one order of stops is better than another.
 
-import ./progress { Progress }
+import ./progress { Progress, trail_of }
 import ./round { Round }
 import ./rules
 
@@ -12,6 +12,14 @@ pub spec fn Outcome.is_true_of(self, round: Round, order: [Size]) -> Bool {
     and @train_lateness == rules.train_lateness(round, order)
     and @station_arrival == rules.arrival(round, order, order.size)
     and @riding == rules.riding(round, order)
+}
+
+// Rides the whole of an order.
+pub fn Outcome.of(round: Round, order: [Size]) -> Outcome {
+  proved require round.fits(order)
+  claim result.is_true_of(round, order)
+
+  Outcome.after(round, trail_of(round, order)[order.size])
 }
 
 // Rides from the last door to the station.

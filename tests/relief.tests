@@ -1,0 +1,165 @@
+// A relief fetches some of the tins, if that gets the carrier onto the train.
+
+import ./model
+import ./samples { on_a_road, window }
+import /src/handover { Relief }
+import /src/round { Household, Minutes, Round }
+import /src/timetable { LateStop, SharedRound, Timetable }
+import /tiffin { improve, share, timetable_of }
+
+// The carrier sets off from mark 0, and the station is at mark 6.
+fn road(marks: [Int], households: [Household], train_time: Minutes) -> Round {
+  on_a_road(marks + [0, 6], households, train_time)
+}
+
+fn shared_with(round: Round, start_time: Minutes, room: Size = 3) -> SharedRound {
+  share(round, model.in_number_order(round), 3, Relief { start_time, room })
+}
+
+fn alone(round: Round) -> Timetable {
+  var order = model.in_number_order(round)
+  improve(round, edit order, 3)
+}
+
+fn not_sent(round: Round, missed_lunches: Int) -> SharedRound {
+  SharedRound { carrier: alone(round), relief: none, missed_lunches }
+}
+
+fn riders(shared: SharedRound) -> (Timetable, Timetable) {
+  (shared.carrier, shared.relief else panic("the relief wasn't sent"))
+}
+
+fn stops(times: Timetable) -> List<Size> { times.visits.map(visit => visit.household) }
+
+// Returns when each door is reached, and then the station.
+fn arrivals(times: Timetable) -> List<Int> {
+  times.visits.map(visit => visit.arrival) + [times.station_arrival]
+}
+
+fn late(household: Size, minutes: Int) -> LateStop { LateStop { household, minutes } }
+
+fn past_the_station(train_time: Minutes = 12) -> Round {
+  road([2, 5, 8], [window(8, 12), window(6, 9), window(3, 4)], train_time)
+}
+
+test "the relief rides a stretch backward, and both riders catch the train" {
+  round = past_the_station()
+  expect alone(round) == timetable_of(round, [0, 1, 2])
+  expect (alone(round).door_lateness, alone(round).train_lateness) == (12, 4)
+
+  shared = shared_with(round, start_time: 4)
+  (carrier, relief) = riders(shared)
+  expect stops(carrier) == [0] and carrier.station_arrival == 12
+  expect stops(relief) == [2, 1] and arrivals(relief) == [6, 9, 10]
+  expect carrier.late_stops.is_empty() and relief.late_stops == [late(2, 2)]
+  expect shared.missed_lunches == 0
+}
+
+test "the relief's room limits the stretch" {
+  shared = shared_with(past_the_station(), start_time: 4, room: 1)
+  (carrier, relief) = riders(shared)
+  expect stops(carrier) == [0, 1] and stops(relief) == [2]
+  expect carrier.late_stops == [late(1, 2)] and relief.late_stops == [late(2, 2)]
+  expect shared.missed_lunches == 0
+}
+
+test "a relief with no room isn't sent" {
+  round = past_the_station()
+  expect shared_with(round, start_time: 4, room: 0) == not_sent(round, missed_lunches: 3)
+}
+
+test "the relief isn't sent if the train is caught, however late the doors are" {
+  round = past_the_station(train_time: 16)
+  expect shared_with(round, start_time: 4) == not_sent(round, missed_lunches: 0)
+  expect stops(alone(round)) == [0, 1, 2] and alone(round).door_lateness == 12
+}
+
+test "a pinned stop stays with the carrier, and comes one place sooner" {
+  var round = past_the_station()
+  round.households[2].is_pinned = true
+  (carrier, relief) = riders(shared_with(round, start_time: 4))
+  expect stops(relief) == [0] and arrivals(relief) == [8, 12]
+  expect stops(carrier) == [1, 2] and arrivals(carrier) == [5, 9, 11]
+  expect carrier.late_stops == [late(2, 5)] and relief.late_stops.is_empty()
+}
+
+test "a stretch passes over a pinned stop" {
+  var round = road([8, 3, 7], [window(0, 20); 3], train_time: 7)
+  round.households[1].is_pinned = true
+  (carrier, relief) = riders(shared_with(round, start_time: 0))
+  expect stops(relief) == [0, 2] and arrivals(relief) == [2, 3, 4]
+  expect stops(carrier) == [1] and carrier.station_arrival == 6
+
+  expect shared_with(round, start_time: 0, room: 1) == not_sent(round, missed_lunches: 3)
+  expect alone(round).train_lateness == 11
+}
+
+test "the relief may miss the train, and the carrier's stops are improved afterward" {
+  round = road([2, 5, 7], [window(10, 14), window(6, 8), window(6, 10)], train_time: 12)
+  expect stops(alone(round)) == [2, 1, 0] and alone(round).train_lateness == 4
+
+  shared = shared_with(round, start_time: 4)
+  (carrier, relief) = riders(shared)
+  expect stops(relief) == [0] and relief.train_lateness == 2
+  expect (relief.visits[0].arrival, relief.visits[0].wait) == (8, 2)
+  expect stops(carrier) == [1, 2] and arrivals(carrier) == [5, 8, 9]
+  expect carrier.late_stops.is_empty() and relief.late_stops.is_empty()
+  expect shared.missed_lunches == 1
+}
+
+test "lunches on the train come before lateness at the doors" {
+  round = road([5, 4, 1], [window(4, 5), window(9, 10), window(6, 10)], train_time: 12)
+  expect stops(alone(round)) == [0, 2, 1]
+
+  shared = shared_with(round, start_time: 5)
+  (carrier, relief) = riders(shared)
+  expect stops(relief) == [0] and relief.late_stops == [late(0, 1)] and relief.station_arrival == 7
+  expect stops(carrier) == [2, 1] and carrier.station_arrival == 11
+  expect shared.missed_lunches == 0
+}
+
+test "the doors may be just as late as in the given order, and no later" {
+  round = road([2, 5, 3], [window(1, 2), window(1, 3), window(5, 6)], train_time: 9)
+  given = timetable_of(round, [0, 1, 2])
+  expect (given.door_lateness, given.train_lateness) == (3, 1)
+
+  (carrier, relief) = riders(shared_with(round, start_time: 5))
+  expect stops(relief) == [1] and relief.late_stops == [late(1, 3)]
+  expect stops(carrier) == [0, 2]
+  expect shared_with(round, start_time: 6) == not_sent(round, missed_lunches: 3)
+}
+
+test "the relief may be just as late for the train as the given order, and no later" {
+  round = road([3, 8], [window(0, 30); 2], train_time: 8)
+  expect timetable_of(round, [0, 1]).train_lateness == 2
+
+  shared = shared_with(round, start_time: 6)
+  (_, relief) = riders(shared)
+  expect stops(relief) == [1] and relief.train_lateness == 2
+  expect shared.missed_lunches == 1
+  expect shared_with(round, start_time: 7) == not_sent(round, missed_lunches: 2)
+}
+
+test "ties go to the fewest tins, and then to the earliest stretch" {
+  round = road([5, 6, 3], [window(3, 6), window(4, 6), window(7, 8)], train_time: 11)
+  expect stops(alone(round)) == [0, 1, 2] and alone(round).train_lateness == 1
+
+  (carrier, relief) = riders(shared_with(round, start_time: 3))
+  expect stops(relief) == [1]
+  expect stops(carrier) == [0, 2] and arrivals(carrier)[..2] == [5, 7]
+}
+
+test "the carrier keeps at least one stop, and a round with none has no lunch to miss" {
+  round = road([8], [window(0, 30)], train_time: 7)
+  expect shared_with(round, start_time: 0) == not_sent(round, missed_lunches: 1)
+
+  empty = road([], [], train_time: 5)
+  expect shared_with(empty, start_time: 0) == not_sent(empty, missed_lunches: 0)
+}
+
+test "sharing refuses an order as improving does, even with no room" {
+  relief = Relief { start_time: 4, room: each(0, 3) }
+  expect share(past_the_station(), [0, 3, 1], 3, relief) fails :unknown(3)
+  expect share(past_the_station(), [0, 1, 1], 3, relief) fails :repeated(1)
+  expect share(past_the_station(), [0, 1], 3, relief) fails :missing(2)
+}
