@@ -1,5 +1,6 @@
 // A slow, plain version of the library, which calls none of its code.
 
+import /src/handover { Relief }
 import /src/moves { Move }
 import /src/round { Minutes, Round }
 
@@ -118,4 +119,70 @@ pub fn own_round(round: Round, stops: [Size], start: Size, start_time: Minutes) 
 
 pub fn in_number_order(round: Round) -> List<Size> {
   List<Size>.filled_by(round.households.size, household => household)
+}
+
+// One rider's share. `stops` has the original number of each household in his own `round`.
+pub data Rider { round: Round, stops: List<Size> }
+
+pub fn Rider.as_left(self) -> Ride { ride(@round, in_number_order(@round)) }
+
+pub data Handover { carrier: Rider, relief: Rider }
+
+pub fn Handover.missed_lunches(self) -> Size {
+  if @relief.as_left().train_lateness > 0 { @relief.stops.size } else { 0 }
+}
+
+pub fn Handover.door_lateness(self) -> Int {
+  @carrier.as_left().door_lateness + @relief.as_left().door_lateness
+}
+
+// Lists the fewest tins first, then the earliest stretch, and then forward.
+pub fn allowed_handovers(
+  round: Round,
+  order: [Size],
+  given: Ride,
+  relief: Relief,
+) -> List<Handover> {
+  free = order.filter(household => not round.households[household].is_pinned)
+  var handovers = List<Handover>()
+  for size in 1..=min(relief.room, free.size) {
+    for from in 0..=free.size - size {
+      stretch = copy free[from..from + size]
+      kept = order.filter(household => not stretch.has(household))
+      for taken in [stretch, stretch.reversed()] {
+        handovers.push(Handover {
+          carrier: Rider {
+            round: own_round(round, kept, round.start(), round.start_time),
+            stops: kept,
+          },
+          relief: Rider {
+            round: own_round(round, taken, round.station(), relief.start_time),
+            stops: taken,
+          },
+        })
+      }
+    }
+  }
+
+  handovers.filter(handover => {
+    handover.carrier.stops.size >= 1
+      and handover.carrier.as_left().train_lateness == 0
+      and handover.door_lateness() <= given.door_lateness
+      and handover.relief.as_left().train_lateness <= given.train_lateness
+  })
+}
+
+// Returns none if the relief isn't sent.
+pub fn chosen_handover(
+  round: Round,
+  given: [Size],
+  longest_run: Size,
+  relief: Relief,
+) -> Handover? {
+  order = improved(round, given, longest_run)
+  if ride(round, order).train_lateness == 0 { return none }
+
+  allowed_handovers(round, order, ride(round, given), relief)
+    .sorted_by(handover => (handover.missed_lunches(), handover.door_lateness()))
+    .first()
 }

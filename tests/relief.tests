@@ -1,7 +1,7 @@
 // A relief fetches some of the tins, if that gets the carrier onto the train.
 
 import ./model
-import ./samples { on_a_road, window }
+import ./samples { Sample, Scale, on_a_road, window }
 import /src/handover { Relief }
 import /src/round { Household, Minutes, Round }
 import /src/timetable { LateStop, SharedRound, Timetable }
@@ -162,4 +162,61 @@ test "sharing refuses an order as improving does, even with no room" {
   expect share(past_the_station(), [0, 3, 1], 3, relief) fails :unknown(3)
   expect share(past_the_station(), [0, 1, 1], 3, relief) fails :repeated(1)
   expect share(past_the_station(), [0, 1], 3, relief) fails :missing(2)
+}
+
+// Returns the timetable of a rider's improved stops as a round of their own, under their original
+// numbers.
+fn timetable_by_model(rider: model.Rider, longest_run: Size) -> Timetable {
+  order = model.improved(rider.round, model.in_number_order(rider.round), longest_run)
+  var times = timetable_of(rider.round, order)
+  for edit visit in times.visits { visit.household = rider.stops[visit.household] }
+  for edit stop in times.late_stops { stop.household = rider.stops[stop.household] }
+  times
+}
+
+type Morning = alone | both_catch_it | relief_misses_it
+
+// Checks the whole answer against the plain model. The train leaves `tenths` of the way through the
+// given order's ride, since few handovers are allowed for a sample's own.
+fn check_by_model(sample: Sample, longest_run: Size, room: Size, tenths: Int) -> Morning {
+  var (round, given) = sample.make()
+  station_arrival = model.ride(round, given).arrivals[given.size]
+  round.train_time = u32(min(station_arrival * tenths / 10, u32.max_value()))
+  relief = Relief { start_time: round.train_time / 2, room }
+  shared = share(round, given, longest_run, relief)
+
+  chosen = model.chosen_handover(round, given, longest_run, relief) else {
+    carrier = timetable_of(round, model.improved(round, given, longest_run))
+    missed_lunches = if carrier.train_lateness > 0 { given.size } else { 0 }
+    expect shared == SharedRound { carrier, relief: none, missed_lunches }
+    return :alone
+  }
+
+  kept = timetable_by_model(chosen.carrier, longest_run)
+  taken = timetable_by_model(chosen.relief, longest_run)
+  missed_lunches = if taken.train_lateness > 0 { taken.visits.size } else { 0 }
+  expect shared == SharedRound { carrier: kept, relief: taken, missed_lunches }
+  if missed_lunches == 0 { :both_catch_it } else { :relief_misses_it }
+}
+
+type RunLength = Int where 1 <= it <= 10
+type UpToTen = Int where 0 <= it <= 10
+
+test "sharing agrees with the plain model" (
+  sample: Sample,
+  run: RunLength,
+  room: UpToTen,
+  tenths: UpToTen,
+) {
+  _ = check_by_model(sample, run, room, tenths)
+}
+
+test "every kind of morning agrees with the plain model" {
+  scale = each(Scale.tiny, Scale.city)
+  var mornings = Set<Morning>()
+  for seed in 0..200 {
+    mornings.add(check_by_model(Sample { seed: u32(seed), stops: 5, scale }, 1 + seed % 3, 4, 7))
+  }
+
+  expect mornings.size == Morning.all.size
 }
