@@ -1,7 +1,7 @@
 # Notes
 
 ## Open questions about the spec
-None.
+- **Should handovers be compared as they'd be once each rider's stops are improved?** Today they're compared as they're made, since the improving comes "after that choice", and rule 13 is read that way. But rarely another handover would end up better. In one four-stop round in tests/relief.tests, the relief takes one tin and misses the train. With the other three he'd miss it too, but catch it once they were reordered. Comparing them afterward would save those lunches, and cost two searches for each allowed handover.
 
 ## Rules that must always hold
 1. Every household is collected exactly once, by the carrier or by the relief.

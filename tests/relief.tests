@@ -149,6 +149,45 @@ test "ties go to the fewest tins, and then to the earliest stretch" {
   expect stops(carrier) == [0, 2] and arrivals(carrier)[..2] == [5, 7]
 }
 
+// The carrier can only catch the train with household 0 alone. The others share a building.
+fn three_in_one_building() -> Round { road([3, 8, 8, 8], [window(0, 30); 4], train_time: 6) }
+
+test "a tie between the two directions goes to forward" {
+  (_, relief) = riders(shared_with(three_in_one_building(), start_time: 0))
+  expect stops(relief) == [1, 2, 3]
+}
+
+test "the longest run doesn't limit the stretch" {
+  relief = Relief { start_time: 0, room: Int.max_value() }
+  shared = share(three_in_one_building(), [0, 1, 2, 3], 1, relief)
+  expect stops(shared.carrier) == [0] and shared.missed_lunches == 0
+}
+
+test "the lunches that miss the train are counted after the relief's stops are improved" {
+  households = [window(11, 14), window(6, 9), window(9, 13), window(9, 15), window(7, 10)]
+  round = road([8, 2, 10, 9, 3], households, train_time: 13)
+  expect stops(alone(round)) == [1, 4, 0, 2, 3]
+  expect Timetable.of(round.from_station(3), [0, 2, 3]).train_lateness == 4
+
+  shared = shared_with(round, start_time: 3)
+  expect stops(riders(shared).1) == [2, 3, 0] and shared.missed_lunches == 0
+}
+
+// This is NOTES.md's open question.
+test "handovers are compared as they're made, and not as they'd be once improved" {
+  households = [window(2, 6), window(4, 6), window(9, 13), window(4, 8)]
+  round = road([7, 5, 5, 0], households, train_time: 10)
+  expect stops(alone(round)) == [1, 0, 2, 3]
+
+  shared = shared_with(round, start_time: 5)
+  expect stops(riders(shared).1) == [3] and shared.missed_lunches == 1
+
+  // Handing over the other three would miss the train, but not once they're reordered.
+  expect Timetable.of(round, [3]).train_lateness == 0
+  expect Timetable.of(round.from_station(5), [1, 0, 2]).train_lateness == 1
+  expect Timetable.of(round.from_station(5), [0, 1, 2]).train_lateness == 0
+}
+
 test "the carrier keeps at least one stop, and a round with none has no lunch to miss" {
   round = road([8], [window(0, 30)], train_time: 7)
   expect shared_with(round, start_time: 0) == not_sent(round, missed_lunches: 1)
