@@ -4,7 +4,8 @@
 
 use std::time::Instant;
 use stet_tiffin::{
-    improve, stet, timetable_of, Household, LateStop, Round, Timetable, Visit, USUAL_LONGEST_RUN,
+    improve, share, stet, timetable_of, Household, LateStop, Relief, Round, SharedRound, Timetable,
+    Visit, USUAL_LONGEST_RUN,
 };
 
 struct Random(u64);
@@ -210,23 +211,132 @@ fn rounds_that_are_on_time_stay_on_time() {
     }
 }
 
+/// Returns a round whose order would be on time, but for one kitchen that's 15 minutes behind.
+fn late_morning(seed: u64, stops: usize) -> (Round, Vec<usize>) {
+    let mut sample = solvable_round(seed, stops, 5);
+    let kitchen = &mut sample.round.households[seed as usize % stops];
+    (kitchen.ready, kitchen.due) = (kitchen.ready + 15, kitchen.due + 15);
+    (sample.round, sample.on_time)
+}
+
 /// Before the train came first, 85 of these missed it.
 #[test]
 fn with_a_kitchen_running_behind_the_train_is_caught_where_a_move_can() {
     let mut missed = 0;
     for seed in 0..200 {
-        let mut sample = solvable_round(seed, 30, 5);
-        let kitchen = &mut sample.round.households[seed as usize % 30];
-        (kitchen.ready, kitchen.due) = (kitchen.ready + 15, kitchen.due + 15);
-        let (_, at_train) = improve_and_check(&sample.round, &sample.on_time, USUAL_LONGEST_RUN);
+        let (round, order) = late_morning(seed, 30);
+        let (_, at_train) = improve_and_check(&round, &order, USUAL_LONGEST_RUN);
         missed += usize::from(at_train > 0);
     }
     assert_eq!(missed, 77);
 }
 
+fn stops_of(timetable: &Timetable) -> Vec<usize> {
+    timetable
+        .visits
+        .iter()
+        .map(|visit| visit.household)
+        .collect()
+}
+
+/// Checks every number in one rider's timetable, by riding his stops as a round of their own.
+fn check_rider(round: &Round, start: usize, start_time: u32, timetable: &Timetable) {
+    let (count, stops) = (round.households.len(), stops_of(timetable));
+    let places = [&stops[..], &[start, count + 1]].concat();
+    let row = |from: usize| {
+        places
+            .iter()
+            .map(move |to| round.travel[from * (count + 2) + to])
+    };
+    let own_round = Round {
+        households: stops.iter().map(|&stop| round.households[stop]).collect(),
+        travel: places.iter().copied().flat_map(row).collect(),
+        start_time,
+        train_time: round.train_time,
+    };
+
+    let own_number = |household| stops.iter().position(|&stop| stop == household).unwrap();
+    let mut renumbered = timetable.clone();
+    for visit in &mut renumbered.visits {
+        visit.household = own_number(visit.household);
+    }
+    for stop in &mut renumbered.late_stops {
+        stop.household = own_number(stop.household);
+    }
+    check_timetable(&own_round, &Vec::from_iter(0..stops.len()), &renumbered);
+}
+
+/// Shares a round with a relief who sets off when the carrier does, and checks NOTES.md's rules.
+fn share_and_check(round: &Round, given: &[usize], room: usize) -> SharedRound {
+    let relief = Relief {
+        start_time: round.start_time,
+        room: room as i64,
+    };
+    let shared = share(round, given, USUAL_LONGEST_RUN, &relief).unwrap();
+    let alone = improve(round, &mut given.to_vec(), USUAL_LONGEST_RUN).unwrap();
+    let missed = |rider: &Timetable| rider.visits.len() as i64 * rider.train_lateness.signum();
+    let Some(helper) = &shared.relief else {
+        assert_eq!(
+            (&shared.carrier, shared.missed_lunches),
+            (&alone, missed(&alone))
+        );
+        return shared;
+    };
+
+    check_rider(round, given.len(), round.start_time, &shared.carrier);
+    check_rider(round, given.len() + 1, relief.start_time, helper);
+    assert!(alone.train_lateness > 0 && shared.carrier.train_lateness == 0);
+    assert_eq!(shared.missed_lunches, missed(helper));
+
+    let (at_doors, at_train) = lateness(&ride(round, given, 0, 0));
+    assert!(shared.carrier.door_lateness + helper.door_lateness <= at_doors);
+    assert!(helper.train_lateness <= at_train);
+
+    let (kept, taken) = (stops_of(&shared.carrier), stops_of(helper));
+    assert!(!kept.is_empty() && (1..=room).contains(&taken.len()));
+    let mut place = 0;
+    for household in stops_of(&alone) {
+        assert!(!round.households[household].is_pinned || kept[place] == household);
+        place += usize::from(!taken.contains(&household));
+    }
+
+    let mut collected = [kept, taken].concat();
+    collected.sort();
+    assert!(collected.into_iter().eq(0..given.len()));
+    shared
+}
+
+#[test]
+fn with_a_kitchen_running_behind_a_relief_gets_most_lunches_onto_the_train() {
+    let missed_lunches = [0, 6].map(|room| {
+        let mornings = (0..200).map(|seed| late_morning(seed, 30));
+        mornings
+            .map(|(round, order)| share_and_check(&round, &order, room).missed_lunches)
+            .sum::<i64>()
+    });
+    assert_eq!(missed_lunches, [77 * 30, 23]);
+}
+
+fn stops_in_a_very_long_round() -> usize {
+    std::env::var("STOPS").map_or(200, |text| text.parse().unwrap())
+}
+
+#[test]
+fn a_very_long_round_is_shared_with_a_relief_who_has_room_for_all_of_it() {
+    let stops = stops_in_a_very_long_round();
+    let Sample {
+        mut round, on_time, ..
+    } = solvable_round(1, stops, 100_000);
+    // The windows are wide so that many handovers are allowed.
+    round.train_time -= (round.train_time - round.start_time) / 4;
+    let start = Instant::now();
+    assert!(share_and_check(&round, &on_time, stops).relief.is_some());
+    println!("{stops} stops shared: {:?}", start.elapsed());
+}
+
 #[test]
 fn a_very_long_round_keeps_the_rules() {
-    let stops = std::env::var("STOPS").map_or(200, |text| text.parse().unwrap());
+    let stops = stops_in_a_very_long_round();
     for window in [5, 100_000] {
         let Sample {
             round, shuffled, ..

@@ -1,7 +1,8 @@
 //! Checks what crosses between Rust and the library.
 
 use stet_tiffin::{
-    improve, stet, timetable_of, BadOrder, Household, LateStop, Round, Timetable, Visit,
+    improve, share, stet, timetable_of, BadOrder, Household, LateStop, Relief, Round, SharedRound,
+    Timetable, Visit,
 };
 
 fn window(ready: u32, due: u32) -> Household {
@@ -20,6 +21,10 @@ fn one_way_loop() -> Round {
 
 fn late(household: usize, minutes: i64) -> LateStop {
     LateStop { household, minutes }
+}
+
+fn relief(start_time: u32, room: i64) -> Relief {
+    Relief { start_time, room }
 }
 
 #[test]
@@ -69,12 +74,75 @@ fn late_stops_arrive_with_their_minutes() {
     assert_eq!((timetable.door_lateness, timetable.train_lateness), (9, 8));
 }
 
-/// Returns the errors of `timetable_of` and `improve`, having checked that the order is untouched.
-fn refusals(round: &Round, given: &[usize]) -> [stet::Error<BadOrder>; 2] {
+#[test]
+fn both_timetables_of_a_shared_round_arrive_in_their_own_fields() {
+    // Household 1 is far from everywhere but the station, and quicker to reach than to leave.
+    let round = Round {
+        households: vec![window(105, 120), window(90, 99)],
+        travel: [
+            [0, 50, 50, 7],
+            [50, 0, 50, 9],
+            [3, 50, 0, 50],
+            [50, 6, 50, 0],
+        ]
+        .concat(),
+        start_time: 100,
+        train_time: 113,
+    };
+    let visit = |household, arrival, wait, slack, late, leeway| Visit {
+        household,
+        arrival,
+        wait,
+        slack,
+        late,
+        leeway,
+    };
+    let expected = SharedRound {
+        carrier: Timetable {
+            visits: vec![visit(0, 103, 2, 17, 0, 3)],
+            late_stops: vec![],
+            door_lateness: 0,
+            station_arrival: 112,
+            train_lateness: 0,
+            riding: 10,
+        },
+        relief: Some(Timetable {
+            visits: vec![visit(1, 107, 0, 0, 8, 0)],
+            late_stops: vec![late(1, 8)],
+            door_lateness: 8,
+            station_arrival: 116,
+            train_lateness: 3,
+            riding: 15,
+        }),
+        missed_lunches: 1,
+    };
+    assert_eq!(
+        share(&round, &[0, 1], 3, &relief(101, 1)).unwrap(),
+        expected
+    );
+
+    let not_sent = SharedRound {
+        carrier: improve(&round, &mut [0, 1], 3).unwrap(),
+        relief: None,
+        missed_lunches: 2,
+    };
+    assert_eq!(
+        share(&round, &[0, 1], 3, &relief(101, 0)).unwrap(),
+        not_sent
+    );
+}
+
+/// Returns the error of each of the three calls, having checked that the order is untouched.
+fn refusals(round: &Round, given: &[usize]) -> [stet::Error<BadOrder>; 3] {
     let mut order = given.to_vec();
     let error = improve(round, &mut order, 3).unwrap_err();
     assert_eq!(order, given);
-    [timetable_of(round, given).unwrap_err(), error]
+    let sharing_error = share(round, given, 3, &relief(0, 3)).unwrap_err();
+    [
+        timetable_of(round, given).unwrap_err(),
+        error,
+        sharing_error,
+    ]
 }
 
 fn assert_rejected(error: stet::Error<BadOrder>, reason: &str) {
@@ -141,6 +209,17 @@ fn a_longest_run_below_one_is_rejected() {
         let error = improve(&one_way_loop(), &mut order, longest_run).unwrap_err();
         assert_rejected(error, "longest_run");
         assert_eq!(order, [0, 1]);
+
+        let error = share(&one_way_loop(), &order, longest_run, &relief(0, 3)).unwrap_err();
+        assert_rejected(error, "longest_run");
+    }
+}
+
+#[test]
+fn a_negative_room_is_rejected() {
+    for room in [-1, i64::MIN] {
+        let error = share(&one_way_loop(), &[0, 1], 3, &relief(0, room)).unwrap_err();
+        assert_rejected(error, "room");
     }
 }
 
@@ -204,6 +283,25 @@ fn the_largest_numbers_do_not_overflow() {
         (4 * leg, 3 * leg)
     );
     assert_eq!(timetable.door_lateness, i128::from(5 * leg));
+}
+
+#[test]
+fn the_largest_numbers_do_not_overflow_for_a_relief() {
+    // Only the carrier's way through household 0 takes no time.
+    let mut round = Round {
+        households: vec![window(0, 0); 2],
+        travel: vec![u32::MAX; 16],
+        start_time: u32::MAX,
+        train_time: u32::MAX,
+    };
+    (round.travel[2 * 4], round.travel[3]) = (0, 0);
+    let shared = share(&round, &[0, 1], i64::MAX, &relief(u32::MAX, i64::MAX)).unwrap();
+    let (timetable, leg) = (shared.relief.unwrap(), i64::from(u32::MAX));
+    assert_eq!(timetable.late_stops, [late(1, 2 * leg)]);
+    assert_eq!(
+        (timetable.train_lateness, shared.missed_lunches),
+        (2 * leg, 1)
+    );
 }
 
 #[test]
