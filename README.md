@@ -47,7 +47,7 @@ fn main() -> Result<(), Box<dyn std::error::Error>> {
 
 `timetable_of(&round, &order)` gives the timetable of an order without changing it. Each visit has two kinds of spare time: `slack` is how long that door's window stays open after the carrier arrives, and `leeway` is how much later they could arrive without adding to the lateness there, further on or at the train.
 
-hosts/rust is a small planner with addresses and a map of one-way streets. Once the crate is built, this prints its round before and after:
+hosts/rust is a small planner with addresses and a map of one-way streets. Once the crate is built, this prints its round before and after, and then a late morning that's shared with a relief:
 
 ```sh
 cargo run --manifest-path hosts/rust/Cargo.toml

@@ -4,7 +4,9 @@ mod map;
 
 use map::Map;
 use std::error::Error;
-use stet_tiffin::{improve, timetable_of, Household, Round, Timetable, USUAL_LONGEST_RUN};
+use stet_tiffin::{
+    improve, share, timetable_of, Household, Relief, Round, Timetable, USUAL_LONGEST_RUN,
+};
 
 const START: &str = "Parleshwar Temple";
 const STATION: &str = "Vile Parle Station";
@@ -92,6 +94,41 @@ fn print(title: &str, customers: &[Customer], timetable: &Timetable) {
     println!("  {arrival}  {STATION:<23} {note}");
 }
 
+/// Shows a morning when the Shaikhs' kitchen is ten minutes behind, and a relief is at hand.
+fn print_late_morning(order: &[usize]) -> Result<(), Box<dyn Error>> {
+    let mut customers = customers();
+    let Customer {
+        name, household, ..
+    } = &mut customers[1];
+    household.ready += 10;
+    household.due += 10;
+    println!(
+        "\nA late morning: {name}'s tin is ready at {}",
+        clock(household.ready.into())
+    );
+
+    let round = round_for(&customers)?;
+    let alone = improve(&round, &mut order.to_vec(), USUAL_LONGEST_RUN)?;
+    print("With no relief", &customers, &alone);
+
+    let relief = Relief {
+        start_time: at(9, 10),
+        room: 3,
+    };
+    let shared = share(&round, order, USUAL_LONGEST_RUN, &relief)?;
+    print("Carrier", &customers, &shared.carrier);
+    if let Some(timetable) = &shared.relief {
+        let sets_off = clock(relief.start_time.into());
+        print(
+            &format!("Relief, from the station at {sets_off}"),
+            &customers,
+            timetable,
+        );
+    }
+    println!("Lunches that miss the train: {}", shared.missed_lunches);
+    Ok(())
+}
+
 fn main() -> Result<(), Box<dyn Error>> {
     let customers = customers();
     let round = round_for(&customers)?;
@@ -100,7 +137,7 @@ fn main() -> Result<(), Box<dyn Error>> {
 
     let timetable = improve(&round, &mut order, USUAL_LONGEST_RUN)?;
     print("Improved", &customers, &timetable);
-    Ok(())
+    print_late_morning(&order)
 }
 
 #[cfg(test)]

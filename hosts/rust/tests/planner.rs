@@ -20,10 +20,31 @@ Improved: 30 min riding
   09:22  Kulkarni  Sahar Road    wait 0, slack 3, leeway 3
   09:26  Mehta     Nehru Road    wait 2, slack 8, leeway 7
   09:33  Vile Parle Station      catches the train
+
+A late morning: Shaikh's tin is ready at 09:25
+With no relief: 39 min riding
+  09:03  Joshi     Tejpal Road   wait 0, slack 2, leeway 0
+  09:07  Iyer      Park Road     wait 0, slack 5, leeway 0
+  09:10  D'Souza   Hanuman Road  wait 0, slack 4, leeway 0
+  09:21  Kulkarni  Sahar Road    wait 0, slack 4, leeway 0
+  09:28  Shaikh    Subhash Road  wait 0, slack 4, leeway 0
+  09:34  Mehta     Nehru Road    wait 0, slack 0, leeway 0
+  09:39  Vile Parle Station      MISSES the train by 1 min
+Carrier: 30 min riding
+  09:03  Joshi     Tejpal Road   wait 0, slack 2, leeway 2
+  09:07  Iyer      Park Road     wait 0, slack 5, leeway 4
+  09:10  D'Souza   Hanuman Road  wait 0, slack 4, leeway 4
+  09:21  Kulkarni  Sahar Road    wait 0, slack 4, leeway 4
+  09:25  Mehta     Nehru Road    wait 3, slack 9, leeway 8
+  09:33  Vile Parle Station      catches the train
+Relief, from the station at 09:10: 22 min riding
+  09:21  Shaikh    Subhash Road  wait 4, slack 11, leeway 6
+  09:36  Vile Parle Station      catches the train
+Lunches that miss the train: 0
 ";
 
 #[test]
-fn the_planner_prints_its_round_before_and_after() {
+fn the_planner_prints_its_round_before_and_after_and_then_a_late_morning() {
     let output = Command::new(env!("CARGO_BIN_EXE_planner"))
         .output()
         .unwrap();
