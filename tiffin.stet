@@ -4,7 +4,6 @@ must not panic
 
 import ./src/checks  // Nothing calls these, but a release proves what it imports.
 import ./src/handover { Relief }
-import ./src/outcome { Outcome }
 import ./src/round { BadOrder, Round }
 import ./src/rules
 import ./src/search { RunLength }
@@ -77,8 +76,7 @@ export fn share(round: Round, order: [Size], longest_run: RunLength, relief: Rel
   alone = Timetable.of(round, improved)
   if alone.train_lateness == 0 { return SharedRound.of(alone, none) }
 
-  chosen = handover.best(round, improved, Outcome.of(round, order), relief)
-    else return SharedRound.of(alone, none)
+  chosen = handover.best(round, improved, order, relief) else return SharedRound.of(alone, none)
 
   relief_round = round.from_station(relief.start_time)
   kept = search.improved(round, chosen.kept, longest_run)

@@ -48,6 +48,8 @@ pub fn Round.travel_time(self, from: Size, to: Size) -> Minutes {
 
 // The same round for a rider who sets off from the station, so its row is the start's row too.
 pub fn Round.from_station(self, start_time: Minutes) -> Round {
+  claim identical(result, rules.from_station(self, start_time))
+
   places = @households.size + 2
   from_station = @travel[@station() * places..]
   Round { ..self, travel: @travel[..@start() * places] + from_station + from_station, start_time }

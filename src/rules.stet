@@ -1,9 +1,10 @@
 // The terms that the claims use, written from SPEC.md. None of this is built, and it calls none of
 // the library's code, so that one slip can't change both.
 
-part lemmas
+part lemmas, sharing
 
-import ./round { BadOrder, Round }
+import ./handover { Relief }
+import ./round { BadOrder, Minutes, Round }
 import ./timetable { LateStop, Timetable, Visit }
 
 pub spec fn visits_each_once(round: Round, order: [Size]) -> Bool {
