@@ -53,6 +53,9 @@ export fn improve(round: Round, edit order: [Size], longest_run: RunLength) -> T
 
   claim if succeeds { rules.is_timetable(round, order, result) }
 
+  // This is the order that `share` starts from.
+  claim if succeeds { order == search.improved(round, old order, longest_run) }
+
   round.check_order(order)
   improved = search.improved(round, order, longest_run)
 
@@ -71,6 +74,46 @@ export fn improve(round: Round, edit order: [Size], longest_run: RunLength) -> T
 // neither the doors' total lateness nor the relief's for the train is more than the given order's.
 export fn share(round: Round, order: [Size], longest_run: RunLength, relief: Relief) -> SharedRound
     fails BadOrder {
+  claim terminates
+  claim succeeds == rules.visits_each_once(round, order)
+  claim if fails fault { rules.has_fault(round, order, fault) }
+
+  // Every number is exact for the stops that each timetable lists.
+  spec from_station = rules.from_station(round, relief.start_time)
+  claim if succeeds {
+    rules.is_timetable(round, rules.carrier_stops(result), result.carrier)
+  }
+
+  claim if succeeds and result.relief is some(times) {
+    rules.is_timetable(from_station, rules.relief_stops(result), times)
+  }
+
+  claim if succeeds {
+    result.missed_lunches
+      == rules.missed_lunches(round, rules.carrier_stops(result))
+        + rules.missed_lunches(from_station, rules.relief_stops(result))
+  }
+
+  // The relief is sent exactly when the improved order misses the train and a handover is allowed.
+  claim if succeeds and result.relief is none {
+    today = search.improved(round, order, longest_run)
+    rules.carrier_stops(result) == today
+      and (rules.catches_train(round, today)
+        or every stretch: rules.Stretch { not stretch.is_allowed(round, today, order, relief) })
+  }
+
+  // He's given the best one, and then each rider's stops are improved by themselves.
+  claim if succeeds and result.relief is not none {
+    today = search.improved(round, order, longest_run)
+    not rules.catches_train(round, today) and any stretch: rules.Stretch {
+      stretch.is_best(round, today, order, relief)
+        and rules.carrier_stops(result)
+          == search.improved(round, stretch.kept(round, today), longest_run)
+        and rules.relief_stops(result)
+          == search.improved(from_station, stretch.taken(round, today), longest_run)
+    }
+  }
+
   round.check_order(order)
   improved = search.improved(round, order, longest_run)
   alone = Timetable.of(round, improved)
@@ -81,7 +124,9 @@ export fn share(round: Round, order: [Size], longest_run: RunLength, relief: Rel
   relief_round = round.from_station(relief.start_time)
   kept = search.improved(round, chosen.kept, longest_run)
   taken = search.improved(relief_round, chosen.taken, longest_run)
-  SharedRound.of(Timetable.of(round, kept), Timetable.of(relief_round, taken))
+  shared = SharedRound.of(Timetable.of(round, kept), Timetable.of(relief_round, taken))
+  prove rules.carrier_stops(shared) == kept, rules.relief_stops(shared) == taken
+  shared
 }
 
 // Returns the timetable of an order as it stands. The order lists each household's number once.

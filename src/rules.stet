@@ -5,7 +5,7 @@ part lemmas, sharing
 
 import ./handover { Relief }
 import ./round { BadOrder, Minutes, Round }
-import ./timetable { LateStop, Timetable, Visit }
+import ./timetable { LateStop, SharedRound, Timetable, Visit }
 
 pub spec fn visits_each_once(round: Round, order: [Size]) -> Bool {
   (every household in order { household < round.households.size })

@@ -18,6 +18,17 @@ pub spec fn from_station(round: Round, start_time: Minutes) -> Round {
   Round { ..round, travel, start_time }
 }
 
+// The households that the carrier's timetable visits, in its order.
+pub spec fn carrier_stops(shared: SharedRound) -> [Size] {
+  shared.carrier.visits.map(visit => visit.household)
+}
+
+// The same for the relief, who has none if he isn't sent.
+pub spec fn relief_stops(shared: SharedRound) -> [Size] {
+  times = shared.relief else return []
+  times.visits.map(visit => visit.household)
+}
+
 // The lunches that miss the train with one rider.
 pub spec fn missed_lunches(round: Round, order: [Size]) -> Int {
   if catches_train(round, order) { 0 } else { order.size }
