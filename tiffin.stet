@@ -78,8 +78,57 @@ export fn share(round: Round, order: [Size], longest_run: RunLength, relief: Rel
   claim succeeds == rules.visits_each_once(round, order)
   claim if fails fault { rules.has_fault(round, order, fault) }
 
-  // Every number is exact for the stops that each timetable lists.
+  // No tin is lost or fetched twice, and the relief gets only those that he may carry.
+  claim if succeeds {
+    rules.visits_each_once(round, rules.carrier_stops(result) + rules.relief_stops(result))
+  }
+
+  claim if succeeds {
+    taken = rules.relief_stops(result)
+    taken.size <= relief.room and every household in taken { not rules.is_pinned(round, household) }
+  }
+
+  claim if succeeds {
+    today = search.improved(round, order, longest_run)
+    rules.keeps_pins(round, order, today)
+      and rules.closes_up_pins(
+        round,
+        today,
+        rules.carrier_stops(result),
+        rules.relief_stops(result),
+      )
+  }
+
+  // Nobody is worse off than in the given order.
   spec from_station = rules.from_station(round, relief.start_time)
+  claim if succeeds {
+    result.carrier.door_lateness + (result.relief?.door_lateness else 0)
+      <= rules.door_lateness(round, order)
+  }
+
+  claim if succeeds {
+    max(result.carrier.train_lateness, result.relief?.train_lateness else 0)
+      <= rules.train_lateness(round, order)
+  }
+
+  // The relief never rides for nothing, and no allowed handover would get more lunches on the
+  // train.
+  claim if succeeds and result.relief is some(times) {
+    result.carrier.train_lateness == 0
+      and times.visits.size >= 1
+      and result.missed_lunches < order.size
+  }
+
+  claim if succeeds {
+    today = search.improved(round, order, longest_run)
+    every stretch: rules.Stretch {
+      if stretch.is_allowed(round, today, order, relief) {
+        result.missed_lunches <= rules.missed_lunches(from_station, stretch.taken(round, today))
+      }
+    }
+  }
+
+  // Every number is exact for the stops that each timetable lists.
   claim if succeeds {
     rules.is_timetable(round, rules.carrier_stops(result), result.carrier)
   }
@@ -117,6 +166,8 @@ export fn share(round: Round, order: [Size], longest_run: RunLength, relief: Rel
   round.check_order(order)
   improved = search.improved(round, order, longest_run)
   alone = Timetable.of(round, improved)
+  prove alone.visits.map(visit => visit.household) == improved
+  prove rules.visits_each_once(round, improved)
   if alone.train_lateness == 0 { return SharedRound.of(alone, none) }
 
   chosen = handover.best(round, improved, order, relief) else return SharedRound.of(alone, none)
@@ -126,6 +177,18 @@ export fn share(round: Round, order: [Size], longest_run: RunLength, relief: Rel
   taken = search.improved(relief_round, chosen.taken, longest_run)
   shared = SharedRound.of(Timetable.of(round, kept), Timetable.of(relief_round, taken))
   prove rules.carrier_stops(shared) == kept, rules.relief_stops(shared) == taken
+  proof chosen.stretch.meaning().shares_out(round, improved, kept, taken)
+  proof chosen.stretch.meaning().closes_up(round, improved, kept, taken)
+  prove rules.catches_train(round, chosen.kept) by {
+    unfold chosen.stretch.meaning().is_allowed(round, improved, order, relief)
+  }
+
+  prove shared.carrier.train_lateness == 0
+  prove shared.missed_lunches == rules.missed_lunches(from_station, taken)
+  prove rules.train_lateness(from_station, taken)
+    <= rules.train_lateness(from_station, chosen.taken)
+  prove shared.missed_lunches <= rules.missed_lunches(from_station, chosen.taken)
+  proof chosen.stretch.meaning().misses_fewest(round, improved, order, relief)
   shared
 }
 

@@ -128,3 +128,106 @@ pub proof fn rule_out(
     none_helps_before(round, order, slots, longest_run, door_limit, (from, size, to + 1))
   }
 }
+
+// However each rider reorders his own stops, the two of them collect every tin once.
+pub proof fn Stretch.shares_out(
+  self,
+  round: Round,
+  order: [Size],
+  carrier: [Size],
+  relief: [Size],
+) {
+  require visits_each_once(round, order), @fits(round, order)
+  require is_permutation(carrier, @kept(round, order)), is_permutation(relief, @taken(round, order))
+  claim visits_each_once(round, carrier + relief), carrier.size + relief.size == order.size
+  claim every household in relief { not is_pinned(round, household) }
+
+  taken = @taken(round, order)
+  kept = @kept(round, order)
+  prove every household in taken { order.has(household) and not is_pinned(round, household) }
+  prove every household in order + kept + taken {
+    (kept + taken).count_of(household) == order.count_of(household)
+  } by {
+    @shares_out_one(round, order, household)
+  }
+
+  prove is_permutation(kept + taken, order)
+  prove is_permutation(carrier + relief, kept + taken)
+  prove is_permutation(carrier + relief, order)
+}
+
+proof fn Stretch.shares_out_one(self, round: Round, order: [Size], household: Size) {
+  require visits_each_once(round, order), @fits(round, order)
+  claim @kept(round, order).count_of(household) + @taken(round, order).count_of(household)
+    == order.count_of(household)
+
+  at_most_once(round, order, household)
+  free = unpinned(round, order)
+  taken = @taken(round, order)
+  prove free.count_of(household) <= order.count_of(household)
+  prove free == free[..@from] + free[@from..@from + @size] + free[@from + @size..]
+  prove free[@from..@from + @size].count_of(household) <= free.count_of(household)
+  prove taken.count_of(household) == free[@from..@from + @size].count_of(household)
+  prove @kept(round, order).count_of(household)
+    == if taken.has(household) { 0 } else { order.count_of(household) }
+}
+
+proof fn at_most_once(round: Round, order: [Size], household: Size) {
+  require visits_each_once(round, order)
+  claim order.count_of(household) <= 1
+
+  prove if 0 <= household < round.households.size { order.count(each => each == household) == 1 }
+}
+
+pub proof fn Stretch.closes_up(self, round: Round, order: [Size], carrier: [Size], relief: [Size]) {
+  require keeps_pins(round, @kept(round, order), carrier),
+    is_permutation(relief, @taken(round, order))
+  require every household in relief { not is_pinned(round, household) }
+  claim closes_up_pins(round, order, carrier, relief)
+
+  taken = @taken(round, order)
+  prove every household in order { relief.has(household) == taken.has(household) }
+  filter_same(order, household => not taken.has(household), household => not relief.has(household))
+  prove @kept(round, order) == order.filter(household => not relief.has(household))
+  prove every at, household in order {
+    if is_pinned(round, household) {
+      carrier.get(at - order[..at].count(other => relief.has(other))) == household
+    }
+  } by {
+    place_among_the_rest(order, relief, at)
+  }
+}
+
+proof fn place_among_the_rest(order: [Size], taken: [Size], at: Int) {
+  require 0 <= at < order.size, not taken.has(order[at])
+  claim order
+      .filter(household => not taken.has(household))
+      .get(at - order[..at].count(other => taken.has(other)))
+    == order[at]
+
+  prove order == order[..at] + order[at..]
+
+  filter_join(order[..at], order[at..], household => not taken.has(household))
+  prove order[..at].filter(household => not taken.has(household)).size
+    == at - order[..at].count(other => taken.has(other))
+  prove order[at..] == [order[at]] + order[at + 1..]
+  filter_join([order[at]], order[at + 1..], household => not taken.has(household))
+}
+
+pub proof fn Stretch.misses_fewest(
+  self,
+  round: Round,
+  order: [Size],
+  given: [Size],
+  relief: Relief,
+) {
+  require @is_best(round, order, given, relief)
+
+  spec relief_round = from_station(round, relief.start_time)
+  claim every other: Stretch {
+    if other.is_allowed(round, order, given, relief) {
+      missed_lunches(relief_round, @taken(round, order))
+        <= missed_lunches(relief_round, other.taken(round, order))
+    }
+  }
+}

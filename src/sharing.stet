@@ -38,6 +38,16 @@ pub spec fn unpinned(round: Round, order: [Size]) -> [Size] {
   order.filter(household => not is_pinned(round, household))
 }
 
+// True if each pinned stop of `order` is in `kept`, one place sooner for each stop before it that's
+// `taken`.
+pub spec fn closes_up_pins(round: Round, order: [Size], kept: [Size], taken: [Size]) -> Bool {
+  every at, household in order {
+    if is_pinned(round, household) {
+      kept.get(at - order[..at].count(other => taken.has(other))) == household
+    }
+  }
+}
+
 // `size` of an order's unpinned stops, beginning with the one at `from`. This isn't the code's own
 // Stretch, so that narrowing that type can't narrow the claims about every handover.
 pub spec data Stretch { from: Int, size: Int, is_reversed: Bool }
