@@ -1,7 +1,7 @@
 // Checks on the terms in rules.stet, which could themselves be wrong. Each says in another way
 // what a planner would take a term to mean.
 
-import ./round { Round }
+import ./round { Minutes, Round }
 import ./rules
 import ./timetable { Timetable, Visit }
 
@@ -183,6 +183,55 @@ pub proof fn move_cuts_and_pastes(round: Round, order: [Size], move: rules.Move)
 
   move.describe(order, slots)
   unpinned_so_far(round, order, order.size)
+}
+
+// The relief's round differs from the carrier's only in when and where he sets off.
+pub proof fn relief_starts_at_the_station(round: Round, start_time: Minutes, from: Size, to: Size) {
+  require from <= round.station(), to <= round.station()
+
+  spec own = rules.from_station(round, start_time)
+  claim own.households == round.households, own.train_time == round.train_time
+  claim own.start_time == start_time
+  claim own.travel_time(from, to)
+    == round.travel_time(if from == round.start() { round.station() } else { from }, to)
+}
+
+// Any unbroken part of the order with an unpinned stop in it is a stretch. The relief takes its
+// unpinned stops, and the carrier rides what's left in the same order.
+pub proof fn stretch_is_part_of_the_order(
+  round: Round,
+  order: [Size],
+  first: Int,
+  end: Int,
+  is_reversed: Bool,
+) {
+  require 0 <= first <= end <= order.size
+
+  spec stops = rules.unpinned(round, order[first..end])
+  spec stretch = rules.Stretch {
+    from: rules.unpinned(round, order[..first]).size,
+    size: stops.size,
+    is_reversed,
+  }
+
+  claim stretch.fits(round, order)
+    == any household in order[first..end] { not rules.is_pinned(round, household) }
+  claim stretch.taken(round, order) == if is_reversed { stops.reversed() } else { stops }
+  claim stretch.kept(round, order) == order.filter(household => not stops.has(household))
+
+  prove order == order[..first] + order[first..end] + order[end..]
+  filter_join(
+    order[..first] + order[first..end],
+    order[end..],
+    household => not rules.is_pinned(round, household),
+  )
+  filter_join(order[..first], order[first..end], household => not rules.is_pinned(round, household))
+  prove rules.unpinned(round, order)
+    == rules.unpinned(round, order[..first]) + stops + rules.unpinned(round, order[end..])
+  filter_is(order[first..end], household => not rules.is_pinned(round, household))
+  taken = stretch.taken(round, order)
+  prove taken == if is_reversed { stops.reversed() } else { stops }
+  filter_same(order, household => not taken.has(household), household => not stops.has(household))
 }
 
 proof fn totals_so_far(round: Round, order: [Size], visits: [Visit], count: Int) {
