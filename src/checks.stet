@@ -220,14 +220,7 @@ pub proof fn stretch_is_part_of_the_order(
   claim stretch.kept(round, order) == order.filter(household => not stops.has(household))
 
   prove order == order[..first] + order[first..end] + order[end..]
-  filter_join(
-    order[..first] + order[first..end],
-    order[end..],
-    household => not rules.is_pinned(round, household),
-  )
   filter_join(order[..first], order[first..end], household => not rules.is_pinned(round, household))
-  prove rules.unpinned(round, order)
-    == rules.unpinned(round, order[..first]) + stops + rules.unpinned(round, order[end..])
   filter_is(order[first..end], household => not rules.is_pinned(round, household))
   taken = stretch.taken(round, order)
   prove taken == if is_reversed { stops.reversed() } else { stops }

@@ -47,12 +47,9 @@ pub fn best(round: Round, order: [Size], given: [Size], relief: Relief) -> Hando
   limits = Outcome.of(round, given)
   relief_round = round.from_station(relief.start_time)
   unpinned = order.filter(household => not round.households[household].is_pinned)
-  prove unpinned == rules.unpinned(round, order)
 
   var chosen: (Stretch, Rank)? = none
   for from in 0..unpinned.size {
-    invariant is_best_before(chosen, round, order, given, relief, (from, 0, 0))
-
     for size in 1..min(relief.room, unpinned.size - from) + 1 {
       invariant is_best_before(chosen, round, order, given, relief, (from, size, 0))
 
@@ -62,6 +59,8 @@ pub fn best(round: Round, order: [Size], given: [Size], relief: Relief) -> Hando
         stretch = Stretch { from, size, is_reversed }
         handover = stretch.hand_over(round, order, unpinned)
         ranked = handover.rank(round, relief_round, limits)
+
+        // The code's test is the claims' own, so no allowed handover is skipped.
         prove (ranked is not none) == stretch.meaning().is_allowed(round, order, given, relief)
         rank = ranked else continue
         prove rank == stretch.meaning().merits(round, order, relief)

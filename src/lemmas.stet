@@ -144,7 +144,6 @@ pub proof fn Stretch.shares_out(
 
   taken = @taken(round, order)
   kept = @kept(round, order)
-  prove every household in taken { order.has(household) and not is_pinned(round, household) }
   prove every household in order + kept + taken {
     (kept + taken).count_of(household) == order.count_of(household)
   } by {
@@ -153,7 +152,6 @@ pub proof fn Stretch.shares_out(
 
   prove is_permutation(kept + taken, order)
   prove is_permutation(carrier + relief, kept + taken)
-  prove is_permutation(carrier + relief, order)
 }
 
 proof fn Stretch.shares_out_one(self, round: Round, order: [Size], household: Size) {
@@ -162,12 +160,7 @@ proof fn Stretch.shares_out_one(self, round: Round, order: [Size], household: Si
     == order.count_of(household)
 
   at_most_once(round, order, household)
-  free = unpinned(round, order)
   taken = @taken(round, order)
-  prove free.count_of(household) <= order.count_of(household)
-  prove free == free[..@from] + free[@from..@from + @size] + free[@from + @size..]
-  prove free[@from..@from + @size].count_of(household) <= free.count_of(household)
-  prove taken.count_of(household) == free[@from..@from + @size].count_of(household)
   prove @kept(round, order).count_of(household)
     == if taken.has(household) { 0 } else { order.count_of(household) }
 }
@@ -187,8 +180,6 @@ pub proof fn Stretch.closes_up(self, round: Round, order: [Size], carrier: [Size
 
   taken = @taken(round, order)
   prove every household in order { relief.has(household) == taken.has(household) }
-  filter_same(order, household => not taken.has(household), household => not relief.has(household))
-  prove @kept(round, order) == order.filter(household => not relief.has(household))
   prove every at, household in order {
     if is_pinned(round, household) {
       carrier.get(at - order[..at].count(other => relief.has(other))) == household
@@ -205,13 +196,8 @@ proof fn place_among_the_rest(order: [Size], taken: [Size], at: Int) {
       .get(at - order[..at].count(other => taken.has(other)))
     == order[at]
 
-  prove order == order[..at] + order[at..]
-
   filter_join(order[..at], order[at..], household => not taken.has(household))
-  prove order[..at].filter(household => not taken.has(household)).size
-    == at - order[..at].count(other => taken.has(other))
   prove order[at..] == [order[at]] + order[at + 1..]
-  filter_join([order[at]], order[at + 1..], household => not taken.has(household))
 }
 
 pub proof fn Stretch.misses_fewest(
