@@ -1,5 +1,5 @@
 # tiffin
-A library for Rust, written in Stet, that improves the order of a tiffin carrier's pickups. You pass a travel-time matrix, each household's window, the train's time and the current order. It rewrites the order in place, and returns the arrival, wait, slack and lateness at each door.
+A library for Rust, written in Stet, that improves the order of a tiffin carrier's pickups. You pass a travel-time matrix, each household's window, the train's time and the current order. It rewrites the order in place, and returns the arrival, wait, slack and lateness at each door. On a morning when no reordering catches the train, it can share the round with a relief carrier.
 
 ## Using it
 Build the crate, and add `stet_tiffin = { path = "…/dist/rust" }` to your dependencies.
@@ -66,33 +66,89 @@ It's a local search, so it can stop short of the best order. The tests give it 1
 
 The time grows by at least the cube of the number of stops. With runs of 3, a round of 40 takes under 10 ms, 200 take a second or two, and 600 up to a minute and a half. With runs as long as the round, 40 take about 20 ms and 200 half a minute. To be able to stop a call by `stet::Limits::time`, build the crate with `--cancelable`.
 
+## Sharing a round with a relief
+`share` takes what `improve` does, and a `Relief`: the minute at which he sets off, and the most tins that he has room for. It never rewrites your order. It returns the carrier's timetable, the relief's if he's sent, and the number of lunches that miss the train.
+
+**Travel times from the station now matter.** The relief starts there, so `share` reads the matrix's last row, which the other calls never do. If you've been filling that row with zeros, put the real times in it.
+
+```rust
+use stet_tiffin::{share, Household, Relief, Round, USUAL_LONGEST_RUN};
+
+fn main() -> Result<(), Box<dyn std::error::Error>> {
+    let round = Round {
+        households: vec![
+            Household { ready: 550, due: 555, is_pinned: false },
+            // This kitchen is running behind, and waiting for it would make both lunches late.
+            Household { ready: 555, due: 560, is_pinned: false },
+        ],
+        travel: vec![
+            0, 9, 6, 4, // from household 0
+            3, 0, 2, 8, // from household 1
+            6, 2, 0, 9, // from the start
+            4, 7, 9, 0, // from the station
+        ],
+        start_time: 540,
+        train_time: 560,
+    };
+
+    let relief = Relief { start_time: 545, room: 6 };
+    let shared = share(&round, &[0, 1], USUAL_LONGEST_RUN, &relief)?;
+    assert_eq!((shared.carrier.visits[0].household, shared.carrier.station_arrival), (0, 554));
+
+    // The relief misses the train, but with one lunch and not two.
+    let fetched = shared.relief.ok_or("the relief wasn't sent")?;
+    assert_eq!((fetched.visits[0].household, fetched.visits[0].arrival), (1, 552));
+    assert_eq!((fetched.train_lateness, shared.missed_lunches), (3, 1));
+    Ok(())
+}
+```
+
+1. The order is improved as `improve` would. If that catches the train, the relief isn't sent, however late the doors are.
+2. Otherwise he may take one *stretch* of it: unpinned stops that follow one another, passing over pinned ones, up to his room. He rides it forward or backward, and the carrier rides the rest in the same order.
+3. A handover is *allowed* if the carrier keeps a stop and catches the train, the two riders' total lateness at the doors is no more than that of the order you gave, and the relief is no later for the train than that order is. If none is allowed, he isn't sent.
+4. The one with the fewest lunches missing the train is chosen. Ties go to the least lateness at the doors, then the fewest tins, then the earliest stretch, then forward.
+5. Each rider's stops are then improved as a round of their own, and no more tins change hands.
+
+The tests give it 200 rounds of 30 tins with one kitchen 15 minutes behind. With no relief, 2310 lunches miss the train, and with one who has room for six tins, 23 do. With runs of 3, a call takes little longer than `improve`: room for all of 600 stops added about 6 seconds.
+
 ## What's proved
-For every round and order that the library accepts:
+Of `improve`, for every round and order that it accepts:
 - Every household appears exactly once, and pinned stops keep their positions.
 - A round that met every window still does, and one that caught the train still does.
 - Neither the total lateness at the doors nor the lateness for the train increases.
 - The order changes only for a better one, and no single move would improve the result.
 - If the result misses the train, no single move from it would catch it without leaving the doors later in total than in the order you gave.
 - The result is the order that the library finds by the second rule alone, unless that order misses the train and the result catches it.
-- Every number in the timetable is exact. Each leg takes its travel time, and the carrier leaves a door as soon as the tin is ready and no sooner.
+
+Of `share`, for every round, order and relief that it accepts:
+- Every household is collected exactly once, by one rider or the other. The relief never gets a pinned stop, or more tins than he has room for.
+- A pinned stop comes one place sooner for each stop that's handed over from before it in the improved order, and otherwise keeps its place.
+- The relief is sent exactly when the order that `improve` gives misses the train and a handover is allowed, and the carrier then catches it. Otherwise the carrier rides that order.
+- The handover is the one that step 4 describes, and each rider's order is what the search behind `improve` makes of the stops that it left him.
+- `missed_lunches` is exact, and no allowed handover would leave fewer missing the train. That compares handovers as they're made, before step 5.
+- Neither the total lateness at all the doors nor either rider's lateness for the train is more than in the order you gave.
+
+Of every timetable that any call returns:
+- Every number in it is exact. Each leg takes its travel time, and the rider leaves a door as soon as the tin is ready and no sooner. The relief's first leg is from the station, at his own starting time.
 - `late_stops` lists just the late stops, each with its minutes, and they add up to `door_lateness`.
 
 For every call that passes the checks below:
 - An order is refused exactly when it doesn't list each household once, and is then left as it was. The household that the refusal names really is unknown, repeated or missing.
 - The call ends, and nothing overflows or panics, short of running out of memory.
 
-The claims are in tiffin.stet. The terms that they use are in src/rules.stet, which calls none of the library's code. The one exception is the order found by the second rule alone, which the claim takes from the library's own search. A term could itself be wrong, so src/checks.stet proves that those for the timetable, for a move and for *better* agree with a second description of each.
+The claims are in tiffin.stet. The terms that they use are in src/rules.stet and src/sharing.stet, which call none of the library's code. The exceptions are the order found by the second rule alone and the improved orders in `share`, which the claims take from the library's own search. A term could itself be wrong, so src/checks.stet proves that those for the timetable, a move, *better*, a stretch and the relief's start agree with a second description of each.
 
 **Where the proofs stop.** They're about the Stet code, and take the travel times and windows as given. They don't say that the order is the best one, that an on-time order is found when there is one, or how long a call takes.
 
-**Checked on every call,** before anything runs: that the matrix is the right size, that no window closes before it opens, that no number in the order is over 2^56, and that `longest_run` is at least 1. A call that breaks one of these returns `stet::Error::Call`, where a refused order is `stet::Error::Failed`.
+**Checked on every call,** before anything runs: that the matrix is the right size, that no window closes before it opens, that no number in the order is over 2^56, that `longest_run` is at least 1, and that a relief's `room` isn't negative. A call that breaks one of these returns `stet::Error::Call`, where a refused order is `stet::Error::Failed`.
 
 **Only tested,** by `stet test --scripts`:
-- The passing of values to and from Rust: each field of a round and of a timetable, each kind of refusal, and that a call which fails the checks above leaves the order alone.
+- The passing of values to and from Rust: each field of a round, a relief, a timetable and a shared round, each kind of refusal, and that a call which fails the checks above leaves the order alone.
 - That a call which is stopped by `stet::Limits::memory` leaves the order alone too.
-- The example above, which is run as it's written here, and what the planner prints.
+- The examples above, which are run as they're written here, and what the planner prints.
 - That the order found by the second rule alone is the very one that the library returned before the train came first. The tests compare it with a plain model of that search.
-- The counts of test rounds that end on time or miss the train, which have to be exactly those above.
+- That improving one rider's stops gives the same order as numbering them afresh and passing them to `improve` would. The tests compare it with a plain model that does so.
+- The counts of test rounds that end on time or miss the train, and of lunches that miss it, which have to be exactly those above.
 - The wording of a refusal, and which fault it names if there are several.
 
 tests/ also compares the library with a slow, plain model. The running times and the time limit above were tried by hand, and no test checks them. NOTES.md has the decisions that the spec left open.

@@ -18,7 +18,8 @@ pub data Round {
   // A household's number is its index here.
   households: List<Household>,
   // The minutes from each place (a row) to each place (a column), row after row. The places are
-  // the households, then the carrier's starting point, and then the station.
+  // the households, then the carrier's starting point, and then the station. Only a relief
+  // rides from the station.
   travel: List<Minutes>,
   // When the carrier sets off.
   start_time: Minutes,

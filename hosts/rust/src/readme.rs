@@ -1,4 +1,4 @@
-//! Has `cargo test` run the Rust example in README.md, as this crate's documentation.
+//! Has `cargo test` run the Rust examples in README.md, as this crate's documentation.
 //!
 //! Rustdoc takes any other code there for Rust too, unless its fence names another language.
 //!

@@ -184,19 +184,22 @@ fn on_time_and_missed(longest_run: i64) -> (usize, usize) {
     (on_time, missed)
 }
 
+fn assert_readme_says(sentence: &str) {
+    assert!(
+        include_str!("../../../README.md").contains(sentence),
+        "README.md should say: {sentence}"
+    );
+}
+
 #[test]
 fn as_many_shuffled_rounds_end_up_on_time_as_the_readme_says() {
     // The rounds and the search are the same on every run, so these are exact.
     for (longest_run, expected) in [(USUAL_LONGEST_RUN, (77, 16)), (40, (89, 1))] {
         assert_eq!(on_time_and_missed(longest_run), expected);
         let (on_time, missed) = expected;
-        let sentence = format!(
+        assert_readme_says(&format!(
             "of {longest_run}, it got {on_time} wholly on time, and {missed} still missed the train"
-        );
-        assert!(
-            include_str!("../../../README.md").contains(&sentence),
-            "README.md should say: {sentence}"
-        );
+        ));
     }
 }
 
@@ -315,6 +318,10 @@ fn with_a_kitchen_running_behind_a_relief_gets_most_lunches_onto_the_train() {
             .sum::<i64>()
     });
     assert_eq!(missed_lunches, [77 * 30, 23]);
+    let [alone, shared] = missed_lunches;
+    assert_readme_says(&format!(
+        "{alone} lunches miss the train, and with one who has room for six tins, {shared} do"
+    ));
 }
 
 fn stops_in_a_very_long_round() -> usize {
