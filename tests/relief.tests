@@ -173,7 +173,7 @@ test "the lunches that miss the train are counted after the relief's stops are i
   expect stops(riders(shared).1) == [2, 3, 0] and shared.missed_lunches == 0
 }
 
-// This is NOTES.md's open question.
+// This is the end of rule 13 in NOTES.md.
 test "handovers are compared as they're made, and not as they'd be once improved" {
   households = [window(2, 6), window(4, 6), window(9, 13), window(4, 8)]
   round = road([7, 5, 5, 0], households, train_time: 10)
