@@ -73,6 +73,12 @@ pub fn Ride.saves_train(self, other: Ride, given: Ride) -> Bool {
   @train_lateness == 0 and other.train_lateness > 0 and @door_lateness <= given.door_lateness
 }
 
+pub fn one_move_saves_train(round: Round, given: [Size], longest_run: Size) -> Bool {
+  as_given = ride(round, given)
+  all_moves(round, longest_run)
+    .any(move => ride(round, moved(round, given, move)).saves_train(as_given, as_given))
+}
+
 // The answer from before the train came first, which carriers know by heart.
 pub fn doors_first(round: Round, given: [Size], longest_run: Size) -> List<Size> {
   settled(round, given, longest_run, (trial, best) => trial.is_better(best))
