@@ -30,7 +30,7 @@ fn main() -> Result<(), Box<dyn std::error::Error>> {
     };
 
     let mut order = [0, 1];
-    let timetable = improve(&round, &mut order, USUAL_LONGEST_RUN)?;
+    let timetable = improve(&round, &mut order, USUAL_LONGEST_RUN, 0)?;
     assert_eq!(order, [1, 0]);
     assert_eq!((timetable.visits[1].arrival, timetable.visits[1].wait), (545, 5));
 

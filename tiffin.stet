@@ -6,6 +6,7 @@ import ./src/checks  // Nothing calls these, but a release proves what it import
 import ./src/handover { Relief }
 import ./src/round { BadOrder, Round }
 import ./src/rules
+import ./src/saving { LeastSaving }
 import ./src/search { RunLength }
 import ./src/timetable { SharedRound, Timetable }
 
@@ -15,8 +16,15 @@ export const usual_longest_run = 3
 // Rewrites the order until no move improves it, and returns the new order's timetable. The order
 // lists each household's number once. A move reverses or relocates up to `longest_run` stops.
 // Catching the train comes first, within the given order's total lateness at the doors.
-export fn improve(round: Round, edit order: [Size], longest_run: RunLength) -> Timetable
-    fails BadOrder {
+//
+// The order stays as it is unless the new one saves at least `least_saving` minutes at the doors,
+// at the station or in riding, or one move would catch a train that it misses.
+export fn improve(
+  round: Round,
+  edit order: [Size],
+  longest_run: RunLength,
+  least_saving: LeastSaving = 0,
+) -> Timetable fails BadOrder {
   claim terminates
   claim succeeds == rules.visits_each_once(round, old order)
   claim if fails { order == old order }
@@ -34,8 +42,10 @@ export fn improve(round: Round, edit order: [Size], longest_run: RunLength) -> T
   spec door_limit = rules.door_lateness(round, old order)
   claim order == old order or rules.is_better(round, order, old order, door_limit)
 
-  // No move that would improve it is left.
-  claim if succeeds { rules.is_settled(round, order, longest_run, door_limit) }
+  // No move that would improve it is left, unless a least saving keeps the given order.
+  claim if succeeds and (least_saving == 0 or order != old order) {
+    rules.is_settled(round, order, longest_run, door_limit)
+  }
 
   // The train is missed only if no move would catch it, with the doors no later than they were
   // given.
@@ -45,7 +55,7 @@ export fn improve(round: Round, edit order: [Size], longest_run: RunLength) -> T
 
   // Carriers learn their rounds by heart, so the order that gives up nothing at the doors is passed
   // over only to catch the train. This avoids `saves_train`, which `is_better` also goes by.
-  claim if succeeds {
+  claim if succeeds and (least_saving == 0 or order != old order) {
     doors_first = search.descend(round, old order, longest_run, door_limit: 0).0
     order == doors_first
       or (rules.catches_train(round, order) and not rules.catches_train(round, doors_first))
@@ -53,19 +63,22 @@ export fn improve(round: Round, edit order: [Size], longest_run: RunLength) -> T
 
   claim if succeeds { rules.is_timetable(round, order, result) }
 
-  // This is the order that `share` starts from.
-  claim if succeeds { order == search.improved(round, old order, longest_run) }
+  // This is the order that `share` starts from. There's never a third one.
+  claim if succeeds and (least_saving == 0 or order != old order) {
+    order == search.improved(round, old order, longest_run)
+  }
 
   round.check_order(order)
   improved = search.improved(round, order, longest_run)
+  ridden = saving.order_to_ride(round, order, improved, longest_run, least_saving)
 
   // A round meets every window exactly when its doors' lateness is 0, and that total hasn't grown.
   proof rules.on_time_is_no_lateness(round, order)
   proof rules.on_time_is_no_lateness(round, improved)
 
   // Anything that takes memory can be stopped by the caller's limit, so the order is written last.
-  timetable = Timetable.of(round, improved)
-  order.copy_from(improved)
+  timetable = Timetable.of(round, ridden)
+  order.copy_from(ridden)
   timetable
 }
 

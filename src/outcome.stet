@@ -52,3 +52,10 @@ pub fn Outcome.beats(self, other: Outcome, door_limit: i128) -> Bool {
 pub fn Outcome.most_lateness_to_beat(self, door_limit: i128) -> i128 {
   if @train_lateness > 0 { max(@door_lateness, door_limit) } else { @door_lateness }
 }
+
+// True if this saves at least `minutes` on `other` in any one thing, whatever it loses in the rest.
+pub fn Outcome.saves(self, minutes: Int, other: Outcome) -> Bool {
+  other.door_lateness - @door_lateness >= minutes
+    or other.station_arrival - @station_arrival >= minutes
+    or other.riding - @riding >= minutes
+}

@@ -91,6 +91,24 @@ pub fn improved(round: Round, given: [Size], longest_run: Size) -> List<Size> {
   })
 }
 
+// The minutes that this saves on `given` at the doors, at the station and in riding.
+pub fn Ride.savings(self, given: Ride) -> List<Int> {
+  station = @arrivals.size - 1
+  [
+    given.door_lateness - @door_lateness,
+    given.arrivals[station] - @arrivals[station],
+    given.riding - @riding,
+  ]
+}
+
+// The order that improving gives with a least saving.
+pub fn to_ride(round: Round, given: [Size], longest_run: Size, least_saving: Int) -> List<Size> {
+  order = improved(round, given, longest_run)
+  savings = ride(round, order).savings(ride(round, given))
+  if savings.any(minutes => minutes >= least_saving) { return order }
+  if one_move_saves_train(round, given, longest_run) { order } else { copy given }
+}
+
 // Makes each move on a copy, and rides the whole of it.
 fn settled(
   round: Round,

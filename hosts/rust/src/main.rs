@@ -108,7 +108,7 @@ fn print_late_morning(order: &[usize]) -> Result<(), Box<dyn Error>> {
     );
 
     let round = round_for(&customers)?;
-    let alone = improve(&round, &mut order.to_vec(), USUAL_LONGEST_RUN)?;
+    let alone = improve(&round, &mut order.to_vec(), USUAL_LONGEST_RUN, 0)?;
     print("With no relief", &customers, &alone);
 
     let relief = Relief {
@@ -135,7 +135,7 @@ fn main() -> Result<(), Box<dyn Error>> {
     let mut order: Vec<usize> = (0..customers.len()).collect();
     print("As given", &customers, &timetable_of(&round, &order)?);
 
-    let timetable = improve(&round, &mut order, USUAL_LONGEST_RUN)?;
+    let timetable = improve(&round, &mut order, USUAL_LONGEST_RUN, 0)?;
     print("Improved", &customers, &timetable);
     print_late_morning(&order)
 }
@@ -148,7 +148,7 @@ mod tests {
     fn the_sample_round_ends_up_on_time() {
         let mut order = [0, 1, 2, 3, 4, 5];
         let round = round_for(&customers()).unwrap();
-        let timetable = improve(&round, &mut order, USUAL_LONGEST_RUN).unwrap();
+        let timetable = improve(&round, &mut order, USUAL_LONGEST_RUN, 0).unwrap();
         assert_eq!(order, [0, 3, 2, 1, 5, 4]);
         assert_eq!((timetable.door_lateness, timetable.train_lateness), (0, 0));
     }

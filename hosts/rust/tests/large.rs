@@ -150,7 +150,7 @@ fn check_train_is_out_of_reach(round: &Round, order: &[usize], longest_run: i64,
 /// Improves an order, checks the spec's rules, and returns the lateness that's left.
 fn improve_and_check(round: &Round, given: &[usize], longest_run: i64) -> (i128, i64) {
     let mut order = given.to_vec();
-    let after = improve(round, &mut order, longest_run).unwrap();
+    let after = improve(round, &mut order, longest_run, 0).unwrap();
     check_timetable(round, &order, &after);
     for (&before, &after) in given.iter().zip(&order) {
         assert!(before == after || !round.households[before].is_pinned);
@@ -276,7 +276,7 @@ fn share_and_check(round: &Round, given: &[usize], room: usize) -> SharedRound {
         room: room as i64,
     };
     let shared = share(round, given, USUAL_LONGEST_RUN, &relief).unwrap();
-    let alone = improve(round, &mut given.to_vec(), USUAL_LONGEST_RUN).unwrap();
+    let alone = improve(round, &mut given.to_vec(), USUAL_LONGEST_RUN, 0).unwrap();
     let missed = |rider: &Timetable| rider.visits.len() as i64 * rider.train_lateness.signum();
     let Some(helper) = &shared.relief else {
         assert_eq!(
@@ -373,11 +373,11 @@ fn wherever_a_call_is_stopped_it_gives_the_whole_answer_or_changes_nothing() {
 
 fn check_every_memory_limit(round: &Round, given: &[usize]) {
     let mut improved = given.to_vec();
-    let expected = improve(round, &mut improved, USUAL_LONGEST_RUN).unwrap();
+    let expected = improve(round, &mut improved, USUAL_LONGEST_RUN, 0).unwrap();
     for bytes in (8..100_000).step_by(8) {
         let mut order = given.to_vec();
         let limits = stet::Limits::new().memory(bytes);
-        match limits.run(|| improve(round, &mut order, USUAL_LONGEST_RUN)) {
+        match limits.run(|| improve(round, &mut order, USUAL_LONGEST_RUN, 0)) {
             Ok(timetable) => return assert_eq!((order, timetable), (improved, expected)),
             Err(stet::Error::Call(call)) if call.kind == stet::ErrorKind::TooLarge => {
                 assert_eq!(order, given, "with a limit of {bytes} bytes")

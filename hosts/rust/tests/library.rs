@@ -19,6 +19,17 @@ fn one_way_loop() -> Round {
     }
 }
 
+/// A straight road, where [1, 0, 2] has 4 minutes less riding than [0, 1, 2] and saves nothing else.
+fn four_minutes_less_riding() -> Round {
+    let marks: [u32; 5] = [3, 1, 5, 0, 6];
+    Round {
+        households: vec![window(0, 20), window(0, 20), window(12, 20)],
+        travel: marks.map(|from| marks.map(|to| from.abs_diff(to))).concat(),
+        start_time: 0,
+        train_time: 30,
+    }
+}
+
 fn late(household: usize, minutes: i64) -> LateStop {
     LateStop { household, minutes }
 }
@@ -64,7 +75,7 @@ fn every_number_in_a_timetable_arrives_in_its_own_field() {
         riding: 23,
     };
     assert_eq!(timetable_of(&round, &[2, 0, 1]).unwrap(), expected);
-    assert_eq!(improve(&round, &mut [0, 1, 2], 3).unwrap(), expected);
+    assert_eq!(improve(&round, &mut [0, 1, 2], 3, 0).unwrap(), expected);
 }
 
 #[test]
@@ -122,7 +133,7 @@ fn both_timetables_of_a_shared_round_arrive_in_their_own_fields() {
     );
 
     let not_sent = SharedRound {
-        carrier: improve(&round, &mut [0, 1], 3).unwrap(),
+        carrier: improve(&round, &mut [0, 1], 3, 0).unwrap(),
         relief: None,
         missed_lunches: 2,
     };
@@ -135,7 +146,7 @@ fn both_timetables_of_a_shared_round_arrive_in_their_own_fields() {
 /// Returns the error of each of the three calls, having checked that the order is untouched.
 fn refusals(round: &Round, given: &[usize]) -> [stet::Error<BadOrder>; 3] {
     let mut order = given.to_vec();
-    let error = improve(round, &mut order, 3).unwrap_err();
+    let error = improve(round, &mut order, 3, 0).unwrap_err();
     assert_eq!(order, given);
     let sharing_error = share(round, given, 3, &relief(0, 3)).unwrap_err();
     [
@@ -206,7 +217,7 @@ fn a_number_too_large_for_any_round_is_rejected() {
 fn a_longest_run_below_one_is_rejected() {
     for longest_run in [0, -1, i64::MIN] {
         let mut order = [0, 1];
-        let error = improve(&one_way_loop(), &mut order, longest_run).unwrap_err();
+        let error = improve(&one_way_loop(), &mut order, longest_run, 0).unwrap_err();
         assert_rejected(error, "longest_run");
         assert_eq!(order, [0, 1]);
 
@@ -224,9 +235,31 @@ fn a_negative_room_is_rejected() {
 }
 
 #[test]
+fn a_negative_least_saving_is_rejected() {
+    for least_saving in [-1, i64::MIN] {
+        let mut order = [0, 1, 2];
+        let error = improve(&four_minutes_less_riding(), &mut order, 3, least_saving).unwrap_err();
+        assert_rejected(error, "least_saving");
+        assert_eq!(order, [0, 1, 2]);
+    }
+}
+
+#[test]
+fn the_order_is_left_alone_unless_the_least_saving_is_made() {
+    let round = four_minutes_less_riding();
+    let (given, improved) = ([0, 1, 2], [1, 0, 2]);
+    for (least_saving, expected) in [(0, improved), (4, improved), (5, given), (i64::MAX, given)] {
+        let mut order = given;
+        let timetable = improve(&round, &mut order, 3, least_saving).unwrap();
+        assert_eq!(order, expected);
+        assert_eq!(timetable, timetable_of(&round, &expected).unwrap());
+    }
+}
+
+#[test]
 fn the_order_is_rewritten_in_place_and_what_is_still_late_is_reported() {
     let mut order = [0, 1];
-    let timetable = improve(&one_way_loop(), &mut order, 3).unwrap();
+    let timetable = improve(&one_way_loop(), &mut order, 3, 0).unwrap();
     assert_eq!(order, [1, 0]);
     assert_eq!(timetable.late_stops, [late(0, 1)]);
     assert_eq!(timetable.train_lateness, 0);
@@ -237,7 +270,7 @@ fn a_pin_holds_a_stop_that_would_otherwise_move() {
     let mut round = one_way_loop();
     round.households[0].is_pinned = true;
     let mut order = [0, 1];
-    improve(&round, &mut order, 3).unwrap();
+    improve(&round, &mut order, 3, 0).unwrap();
     assert_eq!(order, [0, 1]);
 }
 
@@ -260,7 +293,7 @@ fn longest_run_limits_how_many_stops_move_together() {
     };
     for (longest_run, expected) in [(1, [0, 1, 2, 3]), (2, [2, 3, 0, 1])] {
         let mut order = [0, 1, 2, 3];
-        improve(&round, &mut order, longest_run).unwrap();
+        improve(&round, &mut order, longest_run, 0).unwrap();
         assert_eq!(order, expected);
     }
 }
@@ -273,7 +306,7 @@ fn the_largest_numbers_do_not_overflow() {
         start_time: u32::MAX,
         train_time: 0,
     };
-    let timetable = improve(&round, &mut [0, 1], i64::MAX).unwrap();
+    let timetable = improve(&round, &mut [0, 1], i64::MAX, 0).unwrap();
     let leg = i64::from(u32::MAX);
     assert_eq!(timetable.late_stops, [late(0, 2 * leg), late(1, 3 * leg)]);
     assert_eq!(timetable.train_lateness, 4 * leg);
@@ -312,7 +345,7 @@ fn a_round_with_no_households_is_one_ride() {
         start_time: 10,
         train_time: 15,
     };
-    let timetable = improve(&round, &mut [], 3).unwrap();
+    let timetable = improve(&round, &mut [], 3, 0).unwrap();
     assert!(timetable.visits.is_empty() && timetable.late_stops.is_empty());
     assert_eq!(
         (timetable.station_arrival, timetable.train_lateness),
@@ -330,7 +363,7 @@ fn a_call_that_runs_out_of_memory_leaves_the_order_alone() {
     for bytes in 1..10_000 {
         let mut order = [0, 1];
         let limits = stet::Limits::new().memory(bytes);
-        if limits.run(|| improve(&round, &mut order, 3)).is_ok() {
+        if limits.run(|| improve(&round, &mut order, 3, 0)).is_ok() {
             return assert_eq!(order, [1, 0]);
         }
         assert_eq!(order, [0, 1], "with a limit of {bytes} bytes");

@@ -1,0 +1,27 @@
+// Decides whether a carrier, who rides from memory, is given a new order to learn.
+
+import ./outcome { Outcome }
+import ./round { Round }
+import ./search { RunLength }
+
+// The fewest minutes for which a new order is worth learning.
+pub type LeastSaving = Int where it >= 0
+
+// Returns `improved` if it's worth learning, and otherwise `given`. But no carrier is left to miss
+// a train that one move would catch, however little that saves.
+pub fn order_to_ride(
+  round: Round,
+  given: [Size],
+  improved: [Size],
+  longest_run: RunLength,
+  least_saving: LeastSaving,
+) -> List<Size> {
+  proved require round.fits(given), round.fits(improved)
+
+  // Looking for a move is by far the slowest of these, so it comes last.
+  is_changed = improved != given
+    and (Outcome.of(round, improved).saves(least_saving, Outcome.of(round, given))
+      or search.one_move_saves_train(round, given, longest_run))
+
+  if is_changed { copy improved } else { copy given }
+}

@@ -1,0 +1,154 @@
+// A carrier is given a new order only if it saves enough to be worth learning.
+
+import ./model
+import ./samples { Sample, Scale, on_a_road, window }
+import /src/round { Household, Minutes, Round }
+import /src/timetable { LateStop, Timetable }
+import /tiffin { improve, timetable_of }
+
+// The carrier sets off from mark 0, and the station is at mark 6.
+fn road(marks: [Int], households: [Household], train_time: Minutes = 30) -> Round {
+  on_a_road(marks + [0, 6], households, train_time)
+}
+
+// Improves the households' own order, and checks that the timetable is that of `expected` too.
+fn expect_order(round: Round, least_saving: Size, expected: [Size], longest_run: Size = 3) {
+  var order = model.in_number_order(round)
+  expect improve(round, edit order, longest_run, least_saving) == timetable_of(round, expected)
+  expect order == expected
+}
+
+fn improved(round: Round, least_saving: Size) -> Timetable {
+  var order = model.in_number_order(round)
+  improve(round, edit order, 3, least_saving)
+}
+
+// Returns the minutes that an order saves at the doors, at the station and in riding.
+fn savings(round: Round, order: [Size]) -> List<Int> {
+  model.ride(round, order).savings(model.ride(round, model.in_number_order(round)))
+}
+
+fn four_minutes_less_riding() -> Round {
+  road([3, 1, 5], [window(0, 20), window(0, 20), window(12, 20)])
+}
+
+test "less riding is worth learning, and equal is enough" {
+  round = four_minutes_less_riding()
+  expect savings(round, [1, 0, 2]) == [0, 0, 4]
+  expect_order(round, each(0, 4), [1, 0, 2])
+  expect_order(round, 5, [0, 1, 2])
+  expect improved(round, 5).visits.map(visit => visit.arrival) == [3, 5, 9]
+}
+
+test "an earlier arrival at the station is worth learning" {
+  round = road([7, 9], [window(12, 20), window(0, 20)])
+  expect savings(round, [1, 0]) == [0, 4, 0]
+  expect_order(round, 4, [1, 0])
+  expect_order(round, 5, [0, 1])
+}
+
+test "less lateness at the doors is worth learning, whatever is lost elsewhere" {
+  round = road([1, 4], [window(4, 20), window(0, 4)])
+  expect savings(round, [1, 0]) == [3, -3, -6]
+  expect_order(round, 3, [1, 0])
+  expect_order(round, 4, [0, 1])
+  expect improved(round, 4).late_stops == [LateStop { household: 1, minutes: 3 }]
+}
+
+test "the three savings aren't added together" {
+  round = road([3, 1, 5], [window(0, 20), window(0, 2), window(0, 20)])
+  expect savings(round, [1, 0, 2]) == [3, 4, 4]
+  expect_order(round, 0, [1, 0, 2])
+  expect_order(round, 5, [0, 1, 2])
+  expect improved(round, 5).late_stops == [LateStop { household: 1, minutes: 3 }]
+}
+
+test "the saving is that of the whole result, and not of each move" {
+  round = road([2, 1, 3, 5, 4], [window(0, 30); 5])
+  for move in model.all_moves(round, 3) {
+    expect savings(round, model.moved(round, [0, 1, 2, 3, 4], move)).all(minutes => minutes <= 2)
+  }
+
+  expect_order(round, 4, [1, 0, 2, 4, 3])
+  expect_order(round, 5, [0, 1, 2, 3, 4])
+}
+
+test "missing the train by less is a saving like any other" {
+  round = road([3, 1, 8], [window(0, 20); 3], train_time: 8)
+  expect savings(round, [1, 0, 2]) == [0, 4, 4]
+  expect_order(round, 4, [1, 0, 2])
+  expect_order(round, 5, [0, 1, 2])
+  expect improved(round, 5).train_lateness == 6
+}
+
+// This and the next are rule 8 in NOTES.md.
+test "an order isn't kept if it misses a train that one move would catch" {
+  round = road([3, 1, 8], [window(0, 20); 3], train_time: each(10, 13))
+  expect_order(round, each(5, 1000), [1, 0, 2])
+  expect_order(Round { ..round, train_time: each(9, 14) }, 5, [0, 1, 2])
+}
+
+test "the carrier then gets the improved order, and not the one that the move makes" {
+  households = [window(8, 11), window(1, 5), window(5, 7), window(10, 14)]
+  round = road([5, 5, 1, 2], households, train_time: 15)
+  expect timetable_of(round, [1, 2, 3, 0]).train_lateness == 0
+  expect timetable_of(round, [2, 1, 0, 3]).train_lateness == 1
+  expect_order(round, 1000, [2, 1, 0, 3])
+}
+
+// The given order is at the station at 10, one move gets there at 8, and two at 6.
+fn two_moves_from_the_train() -> Round { road([2, 1, 3, 5, 4], [window(0, 30); 5], train_time: 7) }
+
+// This is NOTES.md's open question.
+test "an order is kept if it takes two moves to catch the train, and they save too little" {
+  round = two_moves_from_the_train()
+  expect_order(round, 4, [1, 0, 2, 4, 3])
+  expect_order(round, 5, [0, 1, 2, 3, 4])
+  expect (improved(round, 4).train_lateness, improved(round, 5).train_lateness) == (0, 3)
+}
+
+test "a move that's longer than the longest run doesn't count" {
+  round = road([3, 2, 1], [window(0, 30); 3], train_time: 6)
+  expect_order(round, 0, [2, 1, 0], longest_run: 1)
+  expect_order(round, 5, [0, 1, 2], longest_run: 1)
+  expect_order(round, 5, [2, 1, 0], longest_run: 2)
+}
+
+test "a bad order is refused whatever the least saving" {
+  var order: List<Size> = [2, 0, 0]
+  expect improve(four_minutes_less_riding(), edit order, 3, each(0, 1000)) fails :repeated(0)
+  expect order == [2, 0, 0]
+}
+
+// The train leaves `margin` minutes before the given order gets to the station.
+fn with_margin(sample: Sample, margin: Int) -> (Round, List<Size>) {
+  var (round, given) = sample.make()
+  station_arrival = model.ride(round, given).arrivals[given.size]
+  round.train_time = u32((station_arrival - margin).clamp(0, u32.max_value()))
+  (round, given)
+}
+
+// Returns the least savings at which an answer might change, and the largest that there is.
+fn edges(round: Round, given: [Size], longest_run: Size) -> List<Int> {
+  today = model.ride(round, model.improved(round, given, longest_run))
+  most = today.savings(model.ride(round, given)).max() else panic("there are three savings")
+  [0, most, most + 1, Int.max_value()]
+}
+
+type RunLength = Int where 1 <= it <= 10
+type Margin = Int where -2 <= it <= 20
+
+test "improving agrees with the plain model on each side of the saving" (
+  sample: Sample,
+  run: RunLength,
+  margin: Margin,
+) {
+  (round, given) = with_margin(sample, margin)
+  for least_saving in edges(round, given, run) {
+    var order = copy given
+    times = improve(round, edit order, run, least_saving)
+    expect order == model.to_ride(round, given, run, least_saving)
+    expect times == timetable_of(round, order)
+    expect not model.one_move_saves_train(round, order, run)
+  }
+}
