@@ -92,7 +92,7 @@ fn main() -> Result<(), Box<dyn std::error::Error>> {
     };
 
     let relief = Relief { start_time: 545, room: 6 };
-    let shared = share(&round, &[0, 1], USUAL_LONGEST_RUN, &relief)?;
+    let shared = share(&round, &[0, 1], USUAL_LONGEST_RUN, &relief, 0)?;
     assert_eq!((shared.carrier.visits[0].household, shared.carrier.station_arrival), (0, 554));
 
     // The relief misses the train, but with one lunch and not two.

@@ -4,6 +4,7 @@ must not panic
 
 import ./src/checks  // Nothing calls these, but a release proves what it imports.
 import ./src/handover { Relief }
+import ./src/outcome { Outcome }
 import ./src/round { BadOrder, Round }
 import ./src/rules
 import ./src/saving { LeastSaving }
@@ -85,8 +86,16 @@ export fn improve(
 // Improves the order as `improve` does, but without rewriting it. If that misses the train, hands
 // one stretch of it to the relief, provided that the carrier then catches the train, and that
 // neither the doors' total lateness nor the relief's for the train is more than the given order's.
-export fn share(round: Round, order: [Size], longest_run: RunLength, relief: Relief) -> SharedRound
-    fails BadOrder {
+//
+// If the relief isn't sent, the carrier gets what `improve` gives with the same `least_saving`. But
+// he isn't left with an order that misses the train when a handover is allowed.
+export fn share(
+  round: Round,
+  order: [Size],
+  longest_run: RunLength,
+  relief: Relief,
+  least_saving: LeastSaving = 0,
+) -> SharedRound fails BadOrder {
   claim terminates
   claim succeeds == rules.visits_each_once(round, order)
   claim if fails fault { rules.has_fault(round, order, fault) }
@@ -178,11 +187,19 @@ export fn share(round: Round, order: [Size], longest_run: RunLength, relief: Rel
 
   round.check_order(order)
   improved = search.improved(round, order, longest_run)
-  alone = Timetable.of(round, improved)
-  prove alone.visits.map(visit => visit.household) == improved
-  if alone.train_lateness == 0 { return SharedRound.of(alone, none) }
+  if Outcome.of(round, improved).train_lateness == 0 {
+    ridden = saving.order_to_ride(round, order, improved, longest_run, least_saving)
 
-  chosen = handover.best(round, improved, order, relief) else return SharedRound.of(alone, none)
+    // No lunch may miss a train that a handover would catch, and `improved` needs no relief for it.
+    loses_lunches = Outcome.of(round, ridden).train_lateness > 0
+      and handover.best(round, improved, order, relief) is not none
+    return SharedRound.alone(round, if loses_lunches { improved } else { ridden })
+  }
+
+  chosen = handover.best(round, improved, order, relief) else {
+    ridden = saving.order_to_ride(round, order, improved, longest_run, least_saving)
+    return SharedRound.alone(round, ridden)
+  }
 
   relief_round = round.from_station(relief.start_time)
   kept = search.improved(round, chosen.kept, longest_run)

@@ -90,6 +90,13 @@ pub fn SharedRound.of(take carrier: Timetable, take relief: Timetable?) -> Share
   SharedRound { carrier, relief, missed_lunches }
 }
 
+// The carrier rides the whole of `order`, and the relief isn't sent.
+pub fn SharedRound.alone(round: Round, order: [Size]) -> SharedRound {
+  proved require round.fits(order)
+
+  SharedRound.of(Timetable.of(round, order), none)
+}
+
 fn Timetable.missed_lunches(self) -> Size {
   if @train_lateness > 0 { @visits.size } else { 0 }
 }

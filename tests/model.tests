@@ -210,3 +210,19 @@ pub fn chosen_handover(
     .sorted_by(handover => (handover.missed_lunches(), handover.door_lateness()))
     .first()
 }
+
+// The carrier's order when the relief isn't sent. No allowed handover may leave fewer lunches
+// missing the train.
+pub fn to_ride_alone(
+  round: Round,
+  given: [Size],
+  longest_run: Size,
+  relief: Relief,
+  least_saving: Int,
+) -> List<Size> {
+  order = to_ride(round, given, longest_run, least_saving)
+  missed_lunches = if ride(round, order).train_lateness > 0 { order.size } else { 0 }
+  today = improved(round, given, longest_run)
+  handovers = allowed_handovers(round, today, ride(round, given), relief)
+  if handovers.any(handover => handover.missed_lunches() < missed_lunches) { today } else { order }
+}

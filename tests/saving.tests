@@ -1,10 +1,11 @@
 // A carrier is given a new order only if it saves enough to be worth learning.
 
 import ./model
-import ./samples { Sample, Scale, on_a_road, window }
+import ./samples { Sample, on_a_road, window }
+import /src/handover { Relief }
 import /src/round { Household, Minutes, Round }
-import /src/timetable { LateStop, Timetable }
-import /tiffin { improve, timetable_of }
+import /src/timetable { LateStop, SharedRound, Timetable }
+import /tiffin { improve, share, timetable_of }
 
 // The carrier sets off from mark 0, and the station is at mark 6.
 fn road(marks: [Int], households: [Household], train_time: Minutes = 30) -> Round {
@@ -114,10 +115,49 @@ test "a move that's longer than the longest run doesn't count" {
   expect_order(round, 5, [2, 1, 0], longest_run: 2)
 }
 
+fn shared_with(round: Round, start_time: Minutes, room: Size, least_saving: Size) -> SharedRound {
+  share(round, model.in_number_order(round), 3, Relief { start_time, room }, least_saving)
+}
+
+fn not_sent(round: Round, order: [Size], missed_lunches: Int) -> SharedRound {
+  SharedRound { carrier: timetable_of(round, order), relief: none, missed_lunches }
+}
+
+test "if the relief isn't needed, the carrier gets what improving gives" {
+  round = four_minutes_less_riding()
+  expect shared_with(round, 0, room: 3, least_saving: each(0, 4)) == not_sent(round, [1, 0, 2], 0)
+  expect shared_with(round, 0, room: 3, least_saving: 5) == not_sent(round, [0, 1, 2], 0)
+}
+
+test "if no handover is allowed, the carrier gets what improving gives" {
+  round = road([3, 1, 8], [window(0, 20); 3], train_time: 8)
+  expect shared_with(round, 0, room: 0, least_saving: 4) == not_sent(round, [1, 0, 2], 3)
+  expect shared_with(round, 0, room: 0, least_saving: 5) == not_sent(round, [0, 1, 2], 3)
+}
+
+test "if the relief is sent, the least saving changes nothing" {
+  round = road([2, 5, 7], [window(10, 14), window(6, 8), window(6, 10)], train_time: 12)
+  shared = shared_with(round, 4, room: 3, least_saving: 20)
+  expect shared == shared_with(round, 4, room: 3, least_saving: 0)
+  expect shared.relief?.visits.map(visit => visit.household) == [0]
+  expect shared.carrier.visits.map(visit => (visit.household, visit.arrival)) == [(1, 5), (2, 8)]
+}
+
+// This is rule 13 in NOTES.md.
+test "an order isn't kept if it misses the train and a handover is allowed" {
+  round = two_moves_from_the_train()
+  expect shared_with(round, 0, room: 3, least_saving: 5) == not_sent(round, [1, 0, 2, 4, 3], 0)
+  expect shared_with(round, 0, room: 0, least_saving: 5) == not_sent(round, [0, 1, 2, 3, 4], 5)
+  expect shared_with(round, 30, room: 3, least_saving: 5) == not_sent(round, [0, 1, 2, 3, 4], 5)
+}
+
 test "a bad order is refused whatever the least saving" {
   var order: List<Size> = [2, 0, 0]
   expect improve(four_minutes_less_riding(), edit order, 3, each(0, 1000)) fails :repeated(0)
   expect order == [2, 0, 0]
+
+  relief = Relief { start_time: 0, room: 3 }
+  expect share(four_minutes_less_riding(), order, 3, relief, 1000) fails :repeated(0)
 }
 
 // The train leaves `margin` minutes before the given order gets to the station.
@@ -150,5 +190,28 @@ test "improving agrees with the plain model on each side of the saving" (
     expect order == model.to_ride(round, given, run, least_saving)
     expect times == timetable_of(round, order)
     expect not model.one_move_saves_train(round, order, run)
+  }
+}
+
+type Room = Int where 0 <= it <= 4
+
+test "sharing agrees with the plain model on each side of the saving" (
+  sample: Sample,
+  run: RunLength,
+  margin: Margin,
+  room: Room,
+) {
+  (round, given) = with_margin(sample, margin)
+  relief = Relief { start_time: round.train_time / 2, room }
+  is_sent = model.chosen_handover(round, given, run, relief) is not none
+  for least_saving in edges(round, given, run) {
+    shared = share(round, given, run, relief, least_saving)
+    if is_sent {
+      expect shared == share(round, given, run, relief, 0)
+    } else {
+      order = model.to_ride_alone(round, given, run, relief, least_saving)
+      missed_lunches = if model.ride(round, order).train_lateness > 0 { order.size } else { 0 }
+      expect shared == not_sent(round, order, missed_lunches)
+    }
   }
 }

@@ -115,7 +115,7 @@ fn print_late_morning(order: &[usize]) -> Result<(), Box<dyn Error>> {
         start_time: at(9, 10),
         room: 3,
     };
-    let shared = share(&round, order, USUAL_LONGEST_RUN, &relief)?;
+    let shared = share(&round, order, USUAL_LONGEST_RUN, &relief, 0)?;
     print("Carrier", &customers, &shared.carrier);
     if let Some(timetable) = &shared.relief {
         let sets_off = clock(relief.start_time.into());

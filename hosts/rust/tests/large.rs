@@ -275,7 +275,7 @@ fn share_and_check(round: &Round, given: &[usize], room: usize) -> SharedRound {
         start_time: round.start_time,
         room: room as i64,
     };
-    let shared = share(round, given, USUAL_LONGEST_RUN, &relief).unwrap();
+    let shared = share(round, given, USUAL_LONGEST_RUN, &relief, 0).unwrap();
     let alone = improve(round, &mut given.to_vec(), USUAL_LONGEST_RUN, 0).unwrap();
     let missed = |rider: &Timetable| rider.visits.len() as i64 * rider.train_lateness.signum();
     let Some(helper) = &shared.relief else {

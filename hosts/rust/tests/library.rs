@@ -128,7 +128,7 @@ fn both_timetables_of_a_shared_round_arrive_in_their_own_fields() {
         missed_lunches: 1,
     };
     assert_eq!(
-        share(&round, &[0, 1], 3, &relief(101, 1)).unwrap(),
+        share(&round, &[0, 1], 3, &relief(101, 1), 0).unwrap(),
         expected
     );
 
@@ -138,7 +138,7 @@ fn both_timetables_of_a_shared_round_arrive_in_their_own_fields() {
         missed_lunches: 2,
     };
     assert_eq!(
-        share(&round, &[0, 1], 3, &relief(101, 0)).unwrap(),
+        share(&round, &[0, 1], 3, &relief(101, 0), 0).unwrap(),
         not_sent
     );
 }
@@ -148,7 +148,7 @@ fn refusals(round: &Round, given: &[usize]) -> [stet::Error<BadOrder>; 3] {
     let mut order = given.to_vec();
     let error = improve(round, &mut order, 3, 0).unwrap_err();
     assert_eq!(order, given);
-    let sharing_error = share(round, given, 3, &relief(0, 3)).unwrap_err();
+    let sharing_error = share(round, given, 3, &relief(0, 3), 0).unwrap_err();
     [
         timetable_of(round, given).unwrap_err(),
         error,
@@ -221,7 +221,7 @@ fn a_longest_run_below_one_is_rejected() {
         assert_rejected(error, "longest_run");
         assert_eq!(order, [0, 1]);
 
-        let error = share(&one_way_loop(), &order, longest_run, &relief(0, 3)).unwrap_err();
+        let error = share(&one_way_loop(), &order, longest_run, &relief(0, 3), 0).unwrap_err();
         assert_rejected(error, "longest_run");
     }
 }
@@ -229,18 +229,22 @@ fn a_longest_run_below_one_is_rejected() {
 #[test]
 fn a_negative_room_is_rejected() {
     for room in [-1, i64::MIN] {
-        let error = share(&one_way_loop(), &[0, 1], 3, &relief(0, room)).unwrap_err();
+        let error = share(&one_way_loop(), &[0, 1], 3, &relief(0, room), 0).unwrap_err();
         assert_rejected(error, "room");
     }
 }
 
 #[test]
 fn a_negative_least_saving_is_rejected() {
+    let round = four_minutes_less_riding();
     for least_saving in [-1, i64::MIN] {
         let mut order = [0, 1, 2];
-        let error = improve(&four_minutes_less_riding(), &mut order, 3, least_saving).unwrap_err();
+        let error = improve(&round, &mut order, 3, least_saving).unwrap_err();
         assert_rejected(error, "least_saving");
         assert_eq!(order, [0, 1, 2]);
+
+        let error = share(&round, &order, 3, &relief(0, 3), least_saving).unwrap_err();
+        assert_rejected(error, "least_saving");
     }
 }
 
@@ -253,6 +257,9 @@ fn the_order_is_left_alone_unless_the_least_saving_is_made() {
         let timetable = improve(&round, &mut order, 3, least_saving).unwrap();
         assert_eq!(order, expected);
         assert_eq!(timetable, timetable_of(&round, &expected).unwrap());
+
+        let shared = share(&round, &given, 3, &relief(0, 3), least_saving).unwrap();
+        assert_eq!((shared.carrier, shared.relief), (timetable, None));
     }
 }
 
@@ -328,7 +335,7 @@ fn the_largest_numbers_do_not_overflow_for_a_relief() {
         train_time: u32::MAX,
     };
     (round.travel[2 * 4], round.travel[3]) = (0, 0);
-    let shared = share(&round, &[0, 1], i64::MAX, &relief(u32::MAX, i64::MAX)).unwrap();
+    let shared = share(&round, &[0, 1], i64::MAX, &relief(u32::MAX, i64::MAX), 0).unwrap();
     let (timetable, leg) = (shared.relief.unwrap(), i64::from(u32::MAX));
     assert_eq!(timetable.late_stops, [late(1, 2 * leg)]);
     assert_eq!(
