@@ -3,6 +3,7 @@
 import ./outcome { Outcome }
 import ./round { Round }
 import ./search { RunLength }
+import ./train
 
 // The fewest minutes for which a new order is worth learning.
 pub type LeastSaving = Int where it >= 0
@@ -21,7 +22,7 @@ pub fn order_to_ride(
   // Looking for a move is by far the slowest of these, so it comes last.
   is_changed = improved != given
     and (Outcome.of(round, improved).saves(least_saving, Outcome.of(round, given))
-      or search.one_move_saves_train(round, given, longest_run))
+      or train.one_move_saves_train(round, given, longest_run))
 
   if is_changed { copy improved } else { copy given }
 }

@@ -82,7 +82,11 @@ pub fn descend(
   claim rules.is_settled(round, result.0, longest_run, door_limit)
   claim changes_only_for_train(round, given, result.0, longest_run)
 
-  var search = Search.new(round, given, door_limit)
+  slots = slots_of(round, given)
+  trail = trail_of(round, given)
+  outcome = Outcome.after(round, trail[given.size])
+  most_lateness = outcome.most_lateness_to_beat(door_limit)
+  var search = Search { round, door_limit, slots, order: given, trail, outcome, most_lateness }
   loop {
     invariant identical(search.round, round),
       search.door_limit == door_limit,
@@ -101,36 +105,6 @@ pub fn descend(
     proof rules.same_slots(round, given, search.order)
     if not search.outcome.beats(before, door_limit) { return (search.order, search.outcome) }
   }
-}
-
-// True if the order misses the train, and one move would catch it with the doors no later in total.
-pub fn one_move_saves_train(round: Round, given: [Size], longest_run: RunLength) -> Bool {
-  proved require round.fits(given)
-
-  outcome = Outcome.of(round, given)
-  if outcome.train_lateness == 0 { return false }
-
-  search = Search.new(round, given, outcome.door_lateness)
-  for from in 0..search.slots.size {
-    for size in 1..min(longest_run, search.slots.size - from) + 1 {
-      for to in 0..search.slots.size - size + 1 {
-        if search.would_catch_train(Move { from, size, to, is_reversed: false }) { return true }
-        if search.would_catch_train(Move { from, size, to, is_reversed: true }) { return true }
-      }
-    }
-  }
-
-  false
-}
-
-fn Search.new(round: Round, given: [Size], door_limit: i128) -> Search {
-  proved require round.fits(given)
-
-  slots = slots_of(round, given)
-  trail = trail_of(round, given)
-  outcome = Outcome.after(round, trail[given.size])
-  most_lateness = outcome.most_lateness_to_beat(door_limit)
-  Search { round, door_limit, slots, order: given, trail, outcome, most_lateness }
 }
 
 // Tries each move once.
@@ -196,17 +170,6 @@ fn Search.make_if_better(edit self, move: Move) {
   @trail = trail_of(@round, @order)
   @outcome = Outcome.after(@round, @trail[@order.size])
   @most_lateness = @outcome.most_lateness_to_beat(@door_limit)
-}
-
-// True if the move would help, and the train would then be caught. Few moves help, so few are made.
-fn Search.would_catch_train(self, move: Move) -> Bool {
-  proved require move.meaning().fits(@slots.size)
-
-  if not @would_help(move) { return false }
-
-  var moved = copy @order
-  move.apply(edit moved, @slots)
-  Outcome.of(@round, moved).train_lateness == 0
 }
 
 // Rides the round that a move would make, without making it. It starts at the first stop that

@@ -3,8 +3,8 @@
 import ./model
 import ./samples { Sample, Scale, on_a_road, window }
 import /src/round { Household, Minutes, Round }
-import /src/search
 import /src/timetable { LateStop, Timetable }
+import /src/train
 import /tiffin { improve }
 
 fn improved(round: Round, given: [Size], longest_run: Int = 3) -> (List<Size>, Timetable) {
@@ -170,9 +170,9 @@ test "some near misses are caught and some aren't" {
 }
 
 test "one move saves the train only if it's missed, and the doors end up no later" {
-  expect search.one_move_saves_train(caught_for_two_minutes(), [0, 1, 2], 3)
-  expect not search.one_move_saves_train(caught_for_two_minutes(), [1, 2, 0], 3)
-  expect not search.one_move_saves_train(three_minutes_for_one(train_time: 18), [0, 1, 2], 3)
+  expect train.one_move_saves_train(caught_for_two_minutes(), [0, 1, 2], 3)
+  expect not train.one_move_saves_train(caught_for_two_minutes(), [1, 2, 0], 3)
+  expect not train.one_move_saves_train(three_minutes_for_one(train_time: 18), [0, 1, 2], 3)
 }
 
 test "a move that saves the train is found just where the plain model finds one" (
@@ -183,6 +183,6 @@ test "a move that saves the train is found just where the plain model finds one"
   var (round, given) = sample.make()
   station_arrival = model.ride(round, given).arrivals[given.size]
   round.train_time = u32((station_arrival - minutes).clamp(0, u32.max_value()))
-  expect search.one_move_saves_train(round, given, run)
+  expect train.one_move_saves_train(round, given, run)
     == model.one_move_saves_train(round, given, run)
 }
