@@ -11,6 +11,9 @@ use stet_tiffin::{
 const START: &str = "Parleshwar Temple";
 const STATION: &str = "Vile Parle Station";
 
+/// The fewest minutes for which a carrier is asked to learn a new order.
+const LEAST_SAVING: i64 = 5;
+
 struct Customer {
     name: &'static str,
     address: &'static str,
@@ -108,14 +111,14 @@ fn print_late_morning(order: &[usize]) -> Result<(), Box<dyn Error>> {
     );
 
     let round = round_for(&customers)?;
-    let alone = improve(&round, &mut order.to_vec(), USUAL_LONGEST_RUN, 0)?;
+    let alone = improve(&round, &mut order.to_vec(), USUAL_LONGEST_RUN, LEAST_SAVING)?;
     print("With no relief", &customers, &alone);
 
     let relief = Relief {
         start_time: at(9, 10),
         room: 3,
     };
-    let shared = share(&round, order, USUAL_LONGEST_RUN, &relief, 0)?;
+    let shared = share(&round, order, USUAL_LONGEST_RUN, &relief, LEAST_SAVING)?;
     print("Carrier", &customers, &shared.carrier);
     if let Some(timetable) = &shared.relief {
         let sets_off = clock(relief.start_time.into());
@@ -129,15 +132,41 @@ fn print_late_morning(order: &[usize]) -> Result<(), Box<dyn Error>> {
     Ok(())
 }
 
+/// Shows a morning with a later train, when a new order would save too little to be worth learning.
+fn print_round_left_alone(order: &[usize]) -> Result<(), Box<dyn Error>> {
+    let mut customers = customers();
+    let shaikh = &mut customers[1].household;
+    (shaikh.ready, shaikh.due) = (at(9, 21), at(9, 28));
+    let round = Round {
+        train_time: at(9, 45),
+        ..round_for(&customers)?
+    };
+    println!("\nA small saving: Shaikh's tin is ready at 09:21, and the train is at 09:45");
+
+    for least_saving in [0, LEAST_SAVING] {
+        let mut ridden = order.to_vec();
+        let timetable = improve(&round, &mut ridden, USUAL_LONGEST_RUN, least_saving)?;
+        let verdict = if ridden == order {
+            "Left alone"
+        } else {
+            "Reordered"
+        };
+        let title = format!("{verdict}, with a least saving of {least_saving} min");
+        print(&title, &customers, &timetable);
+    }
+    Ok(())
+}
+
 fn main() -> Result<(), Box<dyn Error>> {
     let customers = customers();
     let round = round_for(&customers)?;
     let mut order: Vec<usize> = (0..customers.len()).collect();
     print("As given", &customers, &timetable_of(&round, &order)?);
 
-    let timetable = improve(&round, &mut order, USUAL_LONGEST_RUN, 0)?;
+    let timetable = improve(&round, &mut order, USUAL_LONGEST_RUN, LEAST_SAVING)?;
     print("Improved", &customers, &timetable);
-    print_late_morning(&order)
+    print_late_morning(&order)?;
+    print_round_left_alone(&order)
 }
 
 #[cfg(test)]
@@ -148,7 +177,7 @@ mod tests {
     fn the_sample_round_ends_up_on_time() {
         let mut order = [0, 1, 2, 3, 4, 5];
         let round = round_for(&customers()).unwrap();
-        let timetable = improve(&round, &mut order, USUAL_LONGEST_RUN, 0).unwrap();
+        let timetable = improve(&round, &mut order, USUAL_LONGEST_RUN, LEAST_SAVING).unwrap();
         assert_eq!(order, [0, 3, 2, 1, 5, 4]);
         assert_eq!((timetable.door_lateness, timetable.train_lateness), (0, 0));
     }
