@@ -43,6 +43,23 @@ export fn improve(
   spec door_limit = rules.door_lateness(round, old order)
   claim order == old order or rules.is_better(round, order, old order, door_limit)
 
+  // A carrier who catches the train learns nothing new for less than the least saving, and nobody
+  // is denied an order that saves that much.
+  claim if order != old order and rules.catches_train(round, old order) {
+    rules.best_saving(round, order, old order) >= least_saving
+  }
+
+  claim if succeeds {
+    today = search.improved(round, old order, longest_run)
+    order == today or rules.best_saving(round, today, order) < least_saving
+  }
+
+  // This says exactly when the given order is kept.
+  claim if succeeds {
+    today = search.improved(round, old order, longest_run)
+    order == rules.to_ride(round, old order, today, longest_run, least_saving)
+  }
+
   // No move that would improve it is left, unless a least saving keeps the given order.
   claim if succeeds and (least_saving == 0 or order != old order) {
     rules.is_settled(round, order, longest_run, door_limit)
@@ -168,12 +185,30 @@ export fn share(
   // The relief is sent exactly when the improved order misses the train and a handover is allowed.
   claim if succeeds and result.relief is none {
     today = search.improved(round, order, longest_run)
-    rules.carrier_stops(result) == today
-      and (rules.catches_train(round, today)
-        or every stretch: rules.Stretch { not stretch.is_allowed(round, today, order, relief) })
+    rules.catches_train(round, today)
+      or every stretch: rules.Stretch { not stretch.is_allowed(round, today, order, relief) }
   }
 
-  // He's given the best one, and then each rider's stops are improved by themselves.
+  // Without him, the carrier rides what `improve` gives, unless that would lose lunches that a
+  // handover would save.
+  claim if succeeds and result.relief is none {
+    today = search.improved(round, order, longest_run)
+    ridden = rules.to_ride(round, order, today, longest_run, least_saving)
+    loses_lunches = not rules.catches_train(round, ridden)
+      and any stretch: rules.Stretch { stretch.is_allowed(round, today, order, relief) }
+    rules.carrier_stops(result) == if loses_lunches { today } else { ridden }
+  }
+
+  claim if succeeds and result.relief is none and least_saving == 0 {
+    rules.carrier_stops(result) == search.improved(round, order, longest_run)
+  }
+
+  // As in `improve`, he never misses a train that one move would catch.
+  claim if succeeds and result.carrier.train_lateness > 0 {
+    rules.is_train_out_of_reach(round, order, rules.carrier_stops(result), longest_run)
+  }
+
+  // The relief is given the best handover, and then each rider's stops are improved by themselves.
   claim if succeeds and result.relief is not none {
     today = search.improved(round, order, longest_run)
     not rules.catches_train(round, today) and any stretch: rules.Stretch {
@@ -187,6 +222,7 @@ export fn share(
 
   round.check_order(order)
   improved = search.improved(round, order, longest_run)
+  proof rules.pins_match(round, order, improved)
   if Outcome.of(round, improved).train_lateness == 0 {
     ridden = saving.order_to_ride(round, order, improved, longest_run, least_saving)
 

@@ -167,6 +167,23 @@ pub proof fn better_puts_the_train_first(
   claim if is_better and door_limit == 0 { extra_at_doors <= 0 }
 }
 
+// What's worth learning, in the numbers that a planner sees. Any one of the three is enough.
+pub proof fn one_saving_is_enough(
+  round: Round,
+  order: [Size],
+  times: Timetable,
+  given: [Size],
+  given_times: Timetable,
+  least_saving: Int,
+) {
+  require rules.is_timetable(round, order, times), rules.is_timetable(round, given, given_times)
+
+  claim (rules.best_saving(round, order, given) >= least_saving)
+    == (times.door_lateness + least_saving <= given_times.door_lateness
+      or times.station_arrival + least_saving <= given_times.station_arrival
+      or times.riding + least_saving <= given_times.riding)
+}
+
 // A move really is a run cut out of the unpinned stops and pasted back among the rest.
 pub proof fn move_cuts_and_pastes(round: Round, order: [Size], move: rules.Move) {
   require round.fits(order), move.fits(rules.slots_of(round, order).size)

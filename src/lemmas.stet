@@ -67,6 +67,14 @@ pub proof fn lateness_only_grows(round: Round, order: [Size], count: Int) {
   claim lateness_before(round, order, count) <= door_lateness(round, order)
 }
 
+pub proof fn time_only_grows(round: Round, order: [Size], count: Int) {
+  require 0 <= count <= order.size
+  claim departure(round, order, count - 1) <= arrival(round, order, order.size)
+  decreases order.size - count
+
+  if count < order.size { time_only_grows(round, order, count + 1) }
+}
+
 pub proof fn Move.describe(self, order: [Size], slots: [Int]) {
   require are_slots_in(slots, order.size), @fits(slots.size)
 
@@ -170,6 +178,21 @@ proof fn at_most_once(round: Round, order: [Size], household: Size) {
   claim order.count_of(household) <= 1
 
   prove if 0 <= household < round.households.size { order.count(each => each == household) == 1 }
+}
+
+// A given order that's kept has its pinned stops just where the improved one does.
+pub proof fn pins_match(round: Round, given: [Size], order: [Size]) {
+  require visits_each_once(round, given), is_permutation(order, given)
+  require keeps_pins(round, given, order)
+  claim closes_up_pins(round, order, given, []), closes_up_pins(round, order, order, [])
+
+  prove every at, household in order {
+    if is_pinned(round, household) { given[at] == household }
+  } by {
+    at_most_once(round, given, household)
+    prove given.has(household)
+    prove order.count_of(household) <= 1
+  }
 }
 
 pub proof fn Stretch.closes_up(self, round: Round, order: [Size], carrier: [Size], relief: [Size]) {

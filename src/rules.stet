@@ -224,3 +224,27 @@ pub spec fn is_train_out_of_reach(
     }
   }
 }
+
+// True if the order misses the train, and one move would catch it with the doors no later in total.
+pub spec fn one_move_saves_train(round: Round, order: [Size], longest_run: Int) -> Bool {
+  not catches_train(round, order) and not is_train_out_of_reach(round, order, order, longest_run)
+}
+
+// The most minutes that `order` saves on `given` in any one thing.
+pub spec fn best_saving(round: Round, order: [Size], given: [Size]) -> Int {
+  at_doors = door_lateness(round, given) - door_lateness(round, order)
+  at_station = arrival(round, given, given.size) - arrival(round, order, order.size)
+  max(max(at_doors, at_station), riding(round, given) - riding(round, order))
+}
+
+// The order that improving gives, where `improved` is the one that the search ends with.
+pub spec fn to_ride(
+  round: Round,
+  given: [Size],
+  improved: [Size],
+  longest_run: Int,
+  least_saving: Int,
+) -> [Size] {
+  if best_saving(round, improved, given) >= least_saving { return improved }
+  if one_move_saves_train(round, given, longest_run) { improved } else { given }
+}

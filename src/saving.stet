@@ -2,6 +2,7 @@
 
 import ./outcome { Outcome }
 import ./round { Round }
+import ./rules
 import ./search { RunLength }
 import ./train
 
@@ -18,6 +19,7 @@ pub fn order_to_ride(
   least_saving: LeastSaving,
 ) -> List<Size> {
   proved require round.fits(given), round.fits(improved)
+  claim result == rules.to_ride(round, given, improved, longest_run, least_saving)
 
   // Looking for a move is by far the slowest of these, so it comes last.
   is_changed = improved != given

@@ -93,6 +93,9 @@ pub fn SharedRound.of(take carrier: Timetable, take relief: Timetable?) -> Share
 // The carrier rides the whole of `order`, and the relief isn't sent.
 pub fn SharedRound.alone(round: Round, order: [Size]) -> SharedRound {
   proved require round.fits(order)
+  claim result.relief is none, rules.carrier_stops(result) == order
+  claim rules.is_timetable(round, order, result.carrier)
+  claim result.missed_lunches == rules.missed_lunches(round, order)
 
   SharedRound.of(Timetable.of(round, order), none)
 }
