@@ -190,8 +190,6 @@ pub proof fn pins_match(round: Round, given: [Size], order: [Size]) {
     if is_pinned(round, household) { given[at] == household }
   } by {
     at_most_once(round, given, household)
-    prove given.has(household)
-    prove order.count_of(household) <= 1
   }
 }
 

@@ -19,8 +19,6 @@ pub fn one_move_saves_train(round: Round, order: [Size], longest_run: RunLength)
   for from in 0..slots.size {
     for size in 1..min(longest_run, slots.size - from) + 1 {
       for to in 0..slots.size - size + 1 {
-        invariant none_saves_before(round, order, slots, longest_run, (from, size, to, 0))
-
         for turn, is_reversed in [false, true] {
           invariant none_saves_before(round, order, slots, longest_run, (from, size, to, turn))
 
