@@ -324,6 +324,49 @@ fn with_a_kitchen_running_behind_a_relief_gets_most_lunches_onto_the_train() {
     ));
 }
 
+/// Checks both calls against their answers with no least saving, and returns whether it kept the
+/// given order in place of another.
+fn check_least_saving(round: &Round, given: &[usize], least_saving: i64) -> bool {
+    let (mut improved, mut order) = (given.to_vec(), given.to_vec());
+    let after = improve(round, &mut improved, USUAL_LONGEST_RUN, 0).unwrap();
+    let timetable = improve(round, &mut order, USUAL_LONGEST_RUN, least_saving).unwrap();
+    check_timetable(round, &order, &timetable);
+
+    let before = ride(round, given, 0, 0);
+    let is_worth_learning = before.door_lateness - after.door_lateness >= least_saving.into()
+        || before.station_arrival - after.station_arrival >= least_saving
+        || before.riding - after.riding >= least_saving;
+    if order == improved {
+        assert!(order == given || is_worth_learning || before.train_lateness > 0);
+    } else {
+        assert!(order == given && !is_worth_learning);
+        if before.train_lateness > 0 {
+            check_train_is_out_of_reach(round, given, USUAL_LONGEST_RUN, before.door_lateness);
+        }
+    }
+
+    let relief = Relief {
+        start_time: round.start_time,
+        room: 6,
+    };
+    let [plain, shared] = [0, least_saving]
+        .map(|minutes| share(round, given, USUAL_LONGEST_RUN, &relief, minutes).unwrap());
+    if shared != plain {
+        assert!(plain.relief.is_none() && shared.relief.is_none());
+        assert_eq!(shared.carrier, timetable);
+    }
+    order != improved
+}
+
+#[test]
+fn a_least_saving_keeps_the_rules_on_late_mornings() {
+    for least_saving in [5, i64::MAX] {
+        let mornings = (0..200).map(|seed| late_morning(seed, 30));
+        let kept = mornings.filter(|(round, order)| check_least_saving(round, order, least_saving));
+        assert!((1..200).contains(&kept.count()));
+    }
+}
+
 fn stops_in_a_very_long_round() -> usize {
     std::env::var("STOPS").map_or(200, |text| text.parse().unwrap())
 }
@@ -357,6 +400,21 @@ fn a_very_long_round_keeps_the_rules() {
     }
 }
 
+#[test]
+fn a_very_long_round_is_left_alone_if_no_move_would_catch_the_train() {
+    let stops = stops_in_a_very_long_round();
+    let Sample {
+        mut round, on_time, ..
+    } = solvable_round(1, stops, 100_000);
+    round.train_time -= (round.train_time - round.start_time) / 4;
+    let mut order = on_time.clone();
+    let start = Instant::now();
+    let timetable = improve(&round, &mut order, USUAL_LONGEST_RUN, i64::MAX).unwrap();
+    println!("{stops} stops left alone: {:?}", start.elapsed());
+    assert_eq!(order, on_time);
+    check_timetable(&round, &order, &timetable);
+}
+
 /// No claim covers a call that's stopped, so this stops one at each point where it takes more
 /// memory than it has before.
 #[test]
@@ -366,18 +424,20 @@ fn wherever_a_call_is_stopped_it_gives_the_whole_answer_or_changes_nothing() {
         for delay in [0, 10, 1000] {
             let mut sample = solvable_round(stops as u64 + u64::from(delay), stops, 5);
             sample.round.start_time += delay;
-            check_every_memory_limit(&sample.round, &sample.shuffled);
+            for least_saving in [0, i64::MAX] {
+                check_every_memory_limit(&sample.round, &sample.shuffled, least_saving);
+            }
         }
     }
 }
 
-fn check_every_memory_limit(round: &Round, given: &[usize]) {
+fn check_every_memory_limit(round: &Round, given: &[usize], least_saving: i64) {
     let mut improved = given.to_vec();
-    let expected = improve(round, &mut improved, USUAL_LONGEST_RUN, 0).unwrap();
+    let expected = improve(round, &mut improved, USUAL_LONGEST_RUN, least_saving).unwrap();
     for bytes in (8..100_000).step_by(8) {
         let mut order = given.to_vec();
         let limits = stet::Limits::new().memory(bytes);
-        match limits.run(|| improve(round, &mut order, USUAL_LONGEST_RUN, 0)) {
+        match limits.run(|| improve(round, &mut order, USUAL_LONGEST_RUN, least_saving)) {
             Ok(timetable) => return assert_eq!((order, timetable), (improved, expected)),
             Err(stet::Error::Call(call)) if call.kind == stet::ErrorKind::TooLarge => {
                 assert_eq!(order, given, "with a limit of {bytes} bytes")
