@@ -1,5 +1,5 @@
 # tiffin
-A library for Rust, written in Stet, that improves the order of a tiffin carrier's pickups. You pass a travel-time matrix, each household's window, the train's time and the current order. It rewrites the order in place, and returns the arrival, wait, slack and lateness at each door. On a morning when no reordering catches the train, it can share the round with a relief carrier.
+A library for Rust, written in Stet, that improves the order of a tiffin carrier's pickups. You pass a travel-time matrix, each household's window, the train's time and the current order. It rewrites the order in place, and returns the arrival, wait, slack and lateness at each door. It can leave a round alone when a new order would save too little. On a morning when no reordering catches the train, it can share the round with a relief carrier.
 
 ## Using it
 Build the crate, and add `stet_tiffin = { path = "…/dist/rust" }` to your dependencies.
@@ -30,7 +30,8 @@ fn main() -> Result<(), Box<dyn std::error::Error>> {
     };
 
     let mut order = [0, 1];
-    let timetable = improve(&round, &mut order, USUAL_LONGEST_RUN, 0)?;
+    let least_saving = 0; // Any better order is worth learning.
+    let timetable = improve(&round, &mut order, USUAL_LONGEST_RUN, least_saving)?;
     assert_eq!(order, [1, 0]);
     assert_eq!((timetable.visits[1].arrival, timetable.visits[1].wait), (545, 5));
 
@@ -47,7 +48,7 @@ fn main() -> Result<(), Box<dyn std::error::Error>> {
 
 `timetable_of(&round, &order)` gives the timetable of an order without changing it. Each visit has two kinds of spare time: `slack` is how long that door's window stays open after the carrier arrives, and `leeway` is how much later they could arrive without adding to the lateness there, further on or at the train.
 
-hosts/rust is a small planner with addresses and a map of one-way streets. Once the crate is built, this prints its round before and after, and then a late morning that's shared with a relief:
+hosts/rust is a small planner with addresses and a map of one-way streets. Once the crate is built, this prints its round before and after, then a late morning that's shared with a relief, and then a round that's left alone:
 
 ```sh
 cargo run --manifest-path hosts/rust/Cargo.toml
@@ -60,14 +61,47 @@ A *move* takes a run of up to `longest_run` unpinned stops, and reverses it, put
 
 A round that's given with every window met keeps them all, even if that misses the train.
 
-The library first goes by the second rule alone, until no move helps. Only if that order misses the train does it go on by both. So the result is either that order, or one that catches a train which that order misses.
+The library first goes by the second rule alone, until no move helps. Only if that order misses the train does it go on by both. So the *improved order* is either that one, or one that catches a train which that order misses.
 
 It's a local search, so it can stop short of the best order. The tests give it 100 shuffled rounds of 40 tins that could be ridden on time. With the usual `longest_run` of 3, it got 77 wholly on time, and 16 still missed the train. With one of 40, it got 89 wholly on time, and 1 still missed the train. So if a round is left late, try longer runs.
 
 The time grows by at least the cube of the number of stops. With runs of 3, a round of 40 takes under 10 ms, 200 take a second or two, and 600 up to a minute and a half. With runs as long as the round, 40 take about 20 ms and 200 half a minute. To be able to stop a call by `stet::Limits::time`, build the crate with `--cancelable`.
 
+## Leaving a round alone
+Carriers ride from memory, so the last argument of `improve` and `share` is a *least saving*, in whole minutes. The improved order is compared with yours as a whole, and is *worth learning* if it saves at least that much in any one of three things: the total lateness at the doors, the arrival at the station, or the riding. They aren't added together, and a loss in one doesn't count against another.
+
+If it isn't worth learning, your order stays as it is, and you get its timetable, late stops and all. With 0 you always get the improved order. A negative least saving is refused.
+
+```rust
+use stet_tiffin::{improve, Household, Round, USUAL_LONGEST_RUN};
+
+fn main() -> Result<(), Box<dyn std::error::Error>> {
+    // Three households, the start and the station, at these marks on one straight road.
+    let marks: [u32; 5] = [3, 1, 5, 0, 6];
+    let round = Round {
+        households: vec![Household { ready: 0, due: 20, is_pinned: false }; 3],
+        travel: marks.map(|from| marks.map(|to| from.abs_diff(to))).concat(),
+        start_time: 0,
+        train_time: 30,
+    };
+
+    // Calling at household 1 first would save 4 minutes.
+    let mut order = [0, 1, 2];
+    let timetable = improve(&round, &mut order, USUAL_LONGEST_RUN, 5)?;
+    assert_eq!((order, timetable.riding), ([0, 1, 2], 10));
+
+    let timetable = improve(&round, &mut order, USUAL_LONGEST_RUN, 4)?;
+    assert_eq!((order, timetable.riding), ([1, 0, 2], 6));
+    Ok(())
+}
+```
+
+**The train is the exception.** If your order misses it, and one move would catch it with the doors no later in total, you get the improved order however little that saves. If it takes two moves or more, and they save too little, your order stays and misses the train. So look at `train_lateness`, and try 0 if it's missed.
+
+Looking for that one move takes time only when your order misses the train and the improved one saves too little. It added about 5 seconds to a 20-second call on 600 stops.
+
 ## Sharing a round with a relief
-`share` takes what `improve` does, and a `Relief`: the minute at which he sets off, and the most tins that he has room for. It never rewrites your order. It returns the carrier's timetable, the relief's if he's sent, and the number of lunches that miss the train.
+`share` takes what `improve` does, and before the least saving a `Relief`: the minute at which he sets off, and the most tins that he has room for. It never rewrites your order. It returns the carrier's timetable, the relief's if he's sent, and the number of lunches that miss the train.
 
 **Travel times from the station now matter.** The relief starts there, so `share` reads the matrix's last row, which the other calls never do. If you've been filling that row with zeros, put the real times in it.
 
@@ -103,11 +137,13 @@ fn main() -> Result<(), Box<dyn std::error::Error>> {
 }
 ```
 
-1. The order is improved as `improve` would. If that catches the train, the relief isn't sent, however late the doors are.
+1. The order is improved as `improve` would with a least saving of 0. If that catches the train, the relief isn't sent, however late the doors are.
 2. Otherwise he may take one *stretch* of it: unpinned stops that follow one another, passing over pinned ones, up to his room. He rides it forward or backward, and the carrier rides the rest in the same order.
 3. A handover is *allowed* if the carrier keeps a stop and catches the train, the two riders' total lateness at the doors is no more than that of the order you gave, and the relief is no later for the train than that order is. If none is allowed, he isn't sent.
-4. The one with the fewest lunches missing the train is chosen. Ties go to the least lateness at the doors, then the fewest tins, then the earliest stretch, then forward.
+4. The one with the fewest lunches missing the train is chosen, comparing them as they're made, before step 5. Ties go to the least lateness at the doors, then the fewest tins, then the earliest stretch, then forward.
 5. Each rider's stops are then improved as a round of their own, and no more tins change hands.
+
+If the relief is sent, the least saving changes nothing. If he isn't, the carrier gets what `improve` gives with the same least saving. But if that would miss the train, and a handover is allowed, he gets the improved order, which then catches it with no relief.
 
 The tests give it 200 rounds of 30 tins with one kitchen 15 minutes behind. With no relief, 2310 lunches miss the train, and with one who has room for six tins, 23 do. With runs of 3, a call takes little longer than `improve`: room for all of 600 stops added about 6 seconds.
 
@@ -116,14 +152,16 @@ Of `improve`, for every round and order that it accepts:
 - Every household appears exactly once, and pinned stops keep their positions.
 - A round that met every window still does, and one that caught the train still does.
 - Neither the total lateness at the doors nor the lateness for the train increases.
-- The order changes only for a better one, and no single move would improve the result.
+- The result is either your order or the improved one, and the order changes only for a better one.
+- It's the improved order if that's worth learning, as it always is with a least saving of 0, or if one move would get your order onto a train that it misses, with the doors no later in total. Otherwise it's yours.
 - If the result misses the train, no single move from it would catch it without leaving the doors later in total than in the order you gave.
-- The result is the order that the library finds by the second rule alone, unless that order misses the train and the result catches it.
+- No single move would improve the improved order. It's the one that the library finds by the second rule alone, unless that one misses the train and the improved order catches it.
 
 Of `share`, for every round, order and relief that it accepts:
 - Every household is collected exactly once, by one rider or the other. The relief never gets a pinned stop, or more tins than he has room for.
 - A pinned stop comes one place sooner for each stop that's handed over from before it in the improved order, and otherwise keeps its place.
-- The relief is sent exactly when the order that `improve` gives misses the train and a handover is allowed, and the carrier then catches it. Otherwise the carrier rides that order.
+- The relief is sent exactly when the improved order misses the train and a handover is allowed, whatever the least saving, and the carrier then catches it.
+- Otherwise the carrier rides what `improve` gives. But if that misses the train and a handover is allowed, he rides the improved order. He never misses a train that one move would catch, with the doors no later in total than in the order you gave.
 - The handover is the one that step 4 describes, and each rider's order is what the search behind `improve` makes of the stops that it left him.
 - `missed_lunches` is exact, and no allowed handover would leave fewer missing the train. That compares handovers as they're made, before step 5.
 - Neither the total lateness at all the doors nor either rider's lateness for the train is more than in the order you gave.
@@ -136,11 +174,11 @@ For every call that passes the checks below:
 - An order is refused exactly when it doesn't list each household once, and is then left as it was. The household that the refusal names really is unknown, repeated or missing.
 - The call ends, and nothing overflows or panics, short of running out of memory.
 
-The claims are in tiffin.stet. The terms that they use are in src/rules.stet and src/sharing.stet, which call none of the library's code. The exceptions are the order found by the second rule alone and the improved orders in `share`, which the claims take from the library's own search. A term could itself be wrong, so src/checks.stet proves that those for the timetable, a move, *better*, a stretch and the relief's start agree with a second description of each.
+The claims are in tiffin.stet. The terms that they use are in src/rules.stet and src/sharing.stet, which call none of the library's code. The exceptions are the order found by the second rule alone and the improved orders, which the claims take from the library's own search. A term could itself be wrong, so src/checks.stet proves that those for the timetable, a move, *better*, *worth learning*, a stretch and the relief's start agree with a second description of each.
 
 **Where the proofs stop.** They're about the Stet code, and take the travel times and windows as given. They don't say that the order is the best one, that an on-time order is found when there is one, or how long a call takes.
 
-**Checked on every call,** before anything runs: that the matrix is the right size, that no window closes before it opens, that no number in the order is over 2^56, that `longest_run` is at least 1, and that a relief's `room` isn't negative. A call that breaks one of these returns `stet::Error::Call`, where a refused order is `stet::Error::Failed`.
+**Checked on every call,** before anything runs: that the matrix is the right size, that no window closes before it opens, that no number in the order is over 2^56, that `longest_run` is at least 1, and that neither `least_saving` nor a relief's `room` is negative. A call that breaks one of these returns `stet::Error::Call`, where a refused order is `stet::Error::Failed`.
 
 **Only tested,** by `stet test --scripts`:
 - The passing of values to and from Rust: each field of a round, a relief, a timetable and a shared round, each kind of refusal, and that a call which fails the checks above leaves the order alone.
