@@ -96,7 +96,7 @@ fn main() -> Result<(), Box<dyn std::error::Error>> {
 }
 ```
 
-**The train is the exception.** If your order misses it, and one move would catch it with the doors no later in total, you get the improved order however little that saves. If it takes two moves or more, and they save too little, your order stays and misses the train. So look at `train_lateness`, and try 0 if it's missed.
+**The train is the exception.** If your order misses it, and one move would catch it with the doors no later in total, you get the improved order however little that saves. That needn't be the order that the move makes, so it may miss the train too. If it takes two moves or more, and they save too little, your order stays and misses the train. So look at `train_lateness`, and try 0 if it's missed.
 
 Looking for that one move takes time only when your order misses the train and the improved one saves too little. It added about 5 seconds to a 20-second call on 600 stops.
 
@@ -148,21 +148,25 @@ If the relief is sent, the least saving changes nothing. If he isn't, the carrie
 The tests give it 200 rounds of 30 tins with one kitchen 15 minutes behind. With no relief, 2310 lunches miss the train, and with one who has room for six tins, 23 do. With runs of 3, a call takes little longer than `improve`: room for all of 600 stops added about 6 seconds.
 
 ## What's proved
+Here, a move *saves the train* if it catches it with the doors no later in total than in the order you gave. The *doors-first order* is the one that the library finds by the second rule alone, under "How it chooses".
+
 Of `improve`, for every round and order that it accepts:
 - Every household appears exactly once, and pinned stops keep their positions.
 - A round that met every window still does, and one that caught the train still does.
 - Neither the total lateness at the doors nor the lateness for the train increases.
-- The result is either your order or the improved one, and the order changes only for a better one.
-- It's the improved order if that's worth learning, as it always is with a least saving of 0, or if one move would get your order onto a train that it misses, with the doors no later in total. Otherwise it's yours.
-- If the result misses the train, no single move from it would catch it without leaving the doors later in total than in the order you gave.
-- No single move would improve the improved order. It's the one that the library finds by the second rule alone, unless that one misses the train and the improved order catches it.
+- The order changes only for a better one.
+- You get the improved order if it's worth learning, as it always is with a least saving of 0. You also get it if yours misses the train and one move would save the train. Otherwise you keep yours.
+- If the result misses the train, no single move from it would save the train.
+- No single move would make the improved order better.
+- The improved order is the doors-first order, unless that misses the train and the improved order catches it.
 
 Of `share`, for every round, order and relief that it accepts:
 - Every household is collected exactly once, by one rider or the other. The relief never gets a pinned stop, or more tins than he has room for.
 - A pinned stop comes one place sooner for each stop that's handed over from before it in the improved order, and otherwise keeps its place.
 - The relief is sent exactly when the improved order misses the train and a handover is allowed, whatever the least saving, and the carrier then catches it.
-- Otherwise the carrier rides what `improve` gives. But if that misses the train and a handover is allowed, he rides the improved order. He never misses a train that one move would catch, with the doors no later in total than in the order you gave.
-- The handover is the one that step 4 describes, and each rider's order is what the search behind `improve` makes of the stops that it left him.
+- If the relief isn't sent, the carrier rides what `improve` gives. But if that misses the train and a handover is allowed, the carrier rides the improved order.
+- If the carrier misses the train, no single move from his order would save the train. That isn't promised for the relief, since step 5 never makes his doors later in total, even to catch the train.
+- The handover is the one that step 4 describes. Each rider then gets the improved order of his own stops.
 - `missed_lunches` is exact, and no allowed handover would leave fewer missing the train. That compares handovers as they're made, before step 5.
 - Neither the total lateness at all the doors nor either rider's lateness for the train is more than in the order you gave.
 
@@ -174,9 +178,9 @@ For every call that passes the checks below:
 - An order is refused exactly when it doesn't list each household once, and is then left as it was. The household that the refusal names really is unknown, repeated or missing.
 - The call ends, and nothing overflows or panics, short of running out of memory.
 
-The claims are in tiffin.stet. The terms that they use are in src/rules.stet and src/sharing.stet, which call none of the library's code. The exceptions are the order found by the second rule alone and the improved orders, which the claims take from the library's own search. A term could itself be wrong, so src/checks.stet proves that those for the timetable, a move, *better*, *worth learning*, a stretch and the relief's start agree with a second description of each.
+The claims are in tiffin.stet. The terms that they use are in src/rules.stet and src/sharing.stet, which call none of the library's code. The exceptions are the doors-first order and the improved orders, which the claims take from the library's own search. A term could itself be wrong, so src/checks.stet proves that those for the timetable, a move, *better*, *worth learning*, a stretch and the relief's start agree with a second description of each.
 
-**Where the proofs stop.** They're about the Stet code, and take the travel times and windows as given. They don't say that the order is the best one, that an on-time order is found when there is one, or how long a call takes.
+**Where the proofs stop.** They're about the Stet code, and take the travel times and windows as given. They don't say that the order is the best one, that an on-time order is found when there is one, or how long a call takes. A result may miss a train that two moves would catch, or even one move from the order you gave. And only the doors' total is protected: in a round that was already late, a household that was on time may become late.
 
 **Checked on every call,** before anything runs: that the matrix is the right size, that no window closes before it opens, that no number in the order is over 2^56, that `longest_run` is at least 1, and that neither `least_saving` nor a relief's `room` is negative. A call that breaks one of these returns `stet::Error::Call`, where a refused order is `stet::Error::Failed`.
 
@@ -184,7 +188,7 @@ The claims are in tiffin.stet. The terms that they use are in src/rules.stet and
 - The passing of values to and from Rust: each field of a round, a relief, a timetable and a shared round, each kind of refusal, and that a call which fails the checks above leaves the order alone.
 - That a call which is stopped by `stet::Limits::memory` leaves the order alone too.
 - The examples above, which are run as they're written here, and what the planner prints.
-- That the order found by the second rule alone is the very one that the library returned before the train came first. The tests compare it with a plain model of that search.
+- That the doors-first order is the very one that earlier versions returned, before they put the train first. The tests compare it with a plain model of that search.
 - That improving one rider's stops gives the same order as numbering them afresh and passing them to `improve` would. The tests compare it with a plain model that does so.
 - The counts of test rounds that end on time or miss the train, and of lunches that miss it, which have to be exactly those above.
 - The wording of a refusal, and which fault it names if there are several.
