@@ -2,14 +2,20 @@
 
 import ./model
 import ./samples { Sample, Scale, on_a_road, window }
+import /src/handover { Relief }
 import /src/round { Household, Minutes, Round }
-import /src/timetable { LateStop, Timetable }
+import /src/timetable { LateStop, SharedRound, Timetable }
 import /src/train
-import /tiffin { improve }
+import /tiffin { improve, share }
 
-fn improved(round: Round, given: [Size], longest_run: Int = 3) -> (List<Size>, Timetable) {
+fn improved(
+  round: Round,
+  given: [Size],
+  longest_run: Int = 3,
+  least_saving: Size = 0,
+) -> (List<Size>, Timetable) {
   var order = copy given
-  times = improve(round, edit order, longest_run)
+  times = improve(round, edit order, longest_run, least_saving)
   (order, times)
 }
 
@@ -115,6 +121,59 @@ test "the move that would catch the train is looked for from the result, not fro
   expect lateness(round, [0, 1, 2, 3]) == (8, 2)
   expect lateness(round, [2, 1, 0, 3]) == (4, 1)
   expect lateness(round, [1, 2, 3, 0]) == (4, 0)
+}
+
+// Putting the doors first leads to [1, 0, 2, 3], and no move from there catches the train.
+fn led_away(last_due: Minutes) -> Round {
+  households = [window(8, 12), window(0, 8), window(13, 15), window(8, last_due)]
+  on_a_road([7, 9, 9, 0, 0, 6], households, train_time: 20)
+}
+
+test "a train that's one move from the given order is caught, with no relief" {
+  round = led_away(last_due: 10)
+  expect lateness(round, [0, 1, 2, 3]) == (14, 8)
+  expect model.doors_first(round, [0, 1, 2, 3], 3) == [1, 0, 2, 3]
+
+  least_saving = each(0, 20)
+  (order, times) = improved(round, [0, 1, 2, 3], 3, least_saving)
+  expect order == [3, 0, 1, 2]
+  expect times.visits.map(visit => visit.arrival) == [0, 15, 17, 17]
+  expect times.late_stops.map(stop => (stop.household, stop.minutes)) == [(0, 3), (1, 9), (2, 2)]
+  expect times.station_arrival == 20
+  expect share(round, [0, 1, 2, 3], 3, Relief { start_time: 0, room: 3 }, least_saving)
+    == SharedRound { carrier: times, relief: none, missed_lunches: 0 }
+}
+
+test "a move from the given order isn't worth a minute more than its total either" {
+  round = led_away(last_due: 11)
+  expect lateness(round, [0, 1, 2, 3]) == (13, 8)
+  expect lateness(round, [3, 0, 1, 2]) == (14, 0)
+
+  (order, times) = improved(round, [0, 1, 2, 3])
+  expect order == [1, 0, 2, 3]
+  expect (times.door_lateness, times.train_lateness) == (12, 8)
+  expect improved(round, [0, 1, 2, 3], least_saving: 2).0 == [0, 1, 2, 3]
+}
+
+test "the carrier doesn't learn an order that saves too little, only to miss the train" {
+  households = [window(7, 9), window(10, 18), window(4, 10), window(12, 14)]
+  round = on_a_road([7, 6, 2, 2, 0, 6], households, train_time: 17)
+
+  (order, times) = improved(round, [0, 1, 2, 3], least_saving: 5)
+  expect order == [0, 2, 3, 1] or order == [0, 3, 2, 1]
+  expect times.late_stops == [LateStop { household: 2, minutes: 2 }]
+  expect times.station_arrival == 16
+}
+
+test "after the move from the given order, the order goes on improving" {
+  households = [window(5, 12), window(10, 16), window(3, 10), window(12, 16)]
+  round = on_a_road([4, 5, 7, 2, 0, 6], households, train_time: 16)
+  expect lateness(round, [2, 3, 0, 1]) == (2, 0)
+
+  (order, times) = improved(round, [0, 1, 2, 3])
+  expect order == [2, 0, 3, 1]
+  expect times.visits.map(visit => visit.arrival) == [7, 10, 12, 15]
+  expect times.late_stops.is_empty() and times.station_arrival == 16
 }
 
 // A sample's own train is seldom one move away, so this has it leave just too soon for the order
