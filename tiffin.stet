@@ -65,10 +65,11 @@ export fn improve(
     rules.is_settled(round, order, longest_run, door_limit)
   }
 
-  // The train is missed only if no move would catch it, with the doors no later than they were
-  // given.
+  // The train is missed only if no move would catch it, from the given order or from the result,
+  // with the doors no later than they were given.
   claim if succeeds and not rules.catches_train(round, order) {
-    rules.is_train_out_of_reach(round, old order, order, longest_run)
+    rules.is_train_out_of_reach(round, old order, old order, longest_run)
+      and rules.is_train_out_of_reach(round, old order, order, longest_run)
   }
 
   // Carriers learn their rounds by heart, so the order that gives up nothing at the doors is passed
@@ -205,7 +206,8 @@ export fn share(
 
   // As in `improve`, he never misses a train that one move would catch.
   claim if succeeds and result.carrier.train_lateness > 0 {
-    rules.is_train_out_of_reach(round, order, rules.carrier_stops(result), longest_run)
+    rules.is_train_out_of_reach(round, order, order, longest_run)
+      and rules.is_train_out_of_reach(round, order, rules.carrier_stops(result), longest_run)
   }
 
   // The relief is given the best handover, and then each rider's stops are improved by themselves.
