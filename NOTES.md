@@ -13,7 +13,7 @@ The *improved order* is the one that the search ends with, whatever the least sa
 5. The timetable is true: arrivals follow the one-way travel times and the waits for tins, and every late stop is reported with its exact minutes.
 6. A call that returns an error leaves the order as it was, and sharing a round never rewrites it. A household that a refusal names really is unknown, repeated or missing.
 7. The search ends, and only when no move that it knows would improve the round.
-8. The train comes before the doors, within the given order's total lateness at the doors. A result never misses the train if one move from it would catch it with that total or less. Only moves from the result count, and not those from the given order, unless that order is the result. So it's never kept if such a move would catch the train.
+8. The train comes before the doors, within the given order's total lateness at the doors. The carrier never misses a train that one move, from the given order or from his result, would catch with that total or less.
 9. No minute at a door is spent just to miss the train by less.
 10. Carriers learn their rounds by heart. So the improved order is the one that putting the doors first gives, unless that one misses the train and the improved order catches it.
 11. The relief never gets more tins than he has room for, and the carrier keeps at least one.
@@ -33,7 +33,7 @@ The *improved order* is the one that the search ends with, whatever the least sa
 - Only the doors' total is protected, so in a round that was already late, one household may become later if others gain at least as much.
 - Each door has both a slack and a leeway.
 - The caller chooses the longest run, and the suggested one is 3.
-- If several moves would catch the train, the first that's found is made, and the order goes on improving from there.
+- If several moves would catch the train, the first that's found is made, and the order goes on improving from there. A move from the given order is made only if improving would otherwise end by missing the train.
 - If an order has several faults, the refusal names the first unknown or repeated number in it, or else the lowest one that's missing.
 - The relief starts at the station, and sets off at his given time, which may be before the carrier's. He waits for tins and collects late ones as the carrier does.
 - Between handovers that leave as many lunches missing the train, ties go to the least lateness at the doors in total, then the fewest tins, then the earliest stretch, then forward.

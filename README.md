@@ -61,7 +61,7 @@ A *move* takes a run of up to `longest_run` unpinned stops, and reverses it, put
 
 A round that's given with every window met keeps them all, even if that misses the train.
 
-The library first goes by the second rule alone, until no move helps. Only if that order misses the train does it go on by both. So the *improved order* is either that one, or one that catches a train which that order misses.
+The library first goes by the second rule alone, until no move helps. Only if that order misses the train does it go on by both. If it still misses the train, and one move from the order you gave would catch it with the doors no later in total, the library makes the first such move that it finds, and improves that order instead. So the *improved order* is either the one that the second rule gives, or one that catches a train which that order misses.
 
 It's a local search, so it can stop short of the best order. The tests give it 100 shuffled rounds of 40 tins that could be ridden on time. With the usual `longest_run` of 3, it got 77 wholly on time, and 16 still missed the train. With one of 40, it got 89 wholly on time, and 1 still missed the train. So if a round is left late, try longer runs.
 
@@ -96,9 +96,7 @@ fn main() -> Result<(), Box<dyn std::error::Error>> {
 }
 ```
 
-**The train is the exception.** If your order misses it, and one move would catch it with the doors no later in total, you get the improved order however little that saves. That needn't be the order that the move makes, so it may miss the train too. If it takes two moves or more, and they save too little, your order stays and misses the train. So look at `train_lateness`, and try 0 if it's missed.
-
-Looking for that one move takes time only when your order misses the train and the improved one saves too little. It added about 5 seconds to a 20-second call on 600 stops.
+**The train is the exception.** If your order misses it, and one move would catch it with the doors no later in total, you get the improved order however little that saves. If it takes two moves or more, and they save too little, your order stays and misses the train. So look at `train_lateness`, and try 0 if it's missed.
 
 ## Sharing a round with a relief
 `share` takes what `improve` does, and before the least saving a `Relief`: the minute at which he sets off, and the most tins that he has room for. It never rewrites your order. It returns the carrier's timetable, the relief's if he's sent, and the number of lunches that miss the train.
@@ -145,7 +143,7 @@ fn main() -> Result<(), Box<dyn std::error::Error>> {
 
 If the relief is sent, the least saving changes nothing. If he isn't, the carrier gets what `improve` gives with the same least saving. But if that would miss the train, and a handover is allowed, he gets the improved order, which then catches it with no relief.
 
-The tests give it 200 rounds of 30 tins with one kitchen 15 minutes behind. With no relief, 2310 lunches miss the train, and with one who has room for six tins, 23 do. With runs of 3, a call takes little longer than `improve`: room for all of 600 stops added about 6 seconds.
+The tests give it 200 rounds of 30 tins with one kitchen 15 minutes behind. With no relief, 2280 lunches miss the train, and with one who has room for six tins, 23 do. With runs of 3, a call takes little longer than `improve`: room for all of 600 stops added about 6 seconds.
 
 ## What's proved
 Here, a move *saves the train* if it catches it with the doors no later in total than in the order you gave. The *doors-first order* is the one that the library finds by the second rule alone, under "How it chooses".
@@ -156,7 +154,7 @@ Of `improve`, for every round and order that it accepts:
 - Neither the total lateness at the doors nor the lateness for the train increases.
 - The order changes only for a better one.
 - You get the improved order if it's worth learning, as it always is with a least saving of 0. You also get it if yours misses the train and one move would save the train. Otherwise you keep yours.
-- If the result misses the train, no single move from it would save the train.
+- If the result misses the train, no single move from it, or from the order you gave, would save the train.
 - No single move would make the improved order better.
 - The improved order is the doors-first order, unless that misses the train and the improved order catches it.
 
@@ -165,7 +163,7 @@ Of `share`, for every round, order and relief that it accepts:
 - A pinned stop comes one place sooner for each stop that's handed over from before it in the improved order, and otherwise keeps its place.
 - The relief is sent exactly when the improved order misses the train and a handover is allowed, whatever the least saving, and the carrier then catches it.
 - If the relief isn't sent, the carrier rides what `improve` gives. But if that misses the train and a handover is allowed, the carrier rides the improved order.
-- If the carrier misses the train, no single move from his order would save the train. That isn't promised for the relief, since step 5 never makes his doors later in total, even to catch the train.
+- If the carrier misses the train, no single move from his order, or from the one you gave, would save the train. That isn't promised for the relief, since step 5 never makes his doors later in total, even to catch the train.
 - The handover is the one that step 4 describes. Each rider then gets the improved order of his own stops.
 - `missed_lunches` is exact, and no allowed handover would leave fewer missing the train. That compares handovers as they're made, before step 5.
 - Neither the total lateness at all the doors nor either rider's lateness for the train is more than in the order you gave.
@@ -180,7 +178,7 @@ For every call that passes the checks below:
 
 The claims are in tiffin.stet. The terms that they use are in src/rules.stet and src/sharing.stet, which call none of the library's code. The exceptions are the doors-first order and the improved orders, which the claims take from the library's own search. A term could itself be wrong, so src/checks.stet proves that those for the timetable, a move, *better*, *worth learning*, a stretch and the relief's start agree with a second description of each.
 
-**Where the proofs stop.** They're about the Stet code, and take the travel times and windows as given. They don't say that the order is the best one, that an on-time order is found when there is one, or how long a call takes. A result may miss a train that two moves would catch, or even one move from the order you gave. And only the doors' total is protected: in a round that was already late, a household that was on time may become late.
+**Where the proofs stop.** They're about the Stet code, and take the travel times and windows as given. They don't say that the order is the best one, that an on-time order is found when there is one, or how long a call takes. A result may miss a train that two moves would catch. And only the doors' total is protected: in a round that was already late, a household that was on time may become late.
 
 **Checked on every call,** before anything runs: that the matrix is the right size, that no window closes before it opens, that no number in the order is over 2^56, that `longest_run` is at least 1, and that neither `least_saving` nor a relief's `room` is negative. A call that breaks one of these returns `stet::Error::Call`, where a refused order is `stet::Error::Failed`.
 

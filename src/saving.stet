@@ -24,7 +24,7 @@ pub fn order_to_ride(
   // Looking for a move is by far the slowest of these, so it comes last.
   is_changed = improved != given
     and (Outcome.of(round, improved).saves(least_saving, Outcome.of(round, given))
-      or train.one_move_saves_train(round, given, longest_run))
+      or train.caught_by_one_move(round, given, longest_run) is not none)
 
   if is_changed { copy improved } else { copy given }
 }

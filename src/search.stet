@@ -5,6 +5,7 @@ import ./outcome { Outcome }
 import ./progress { Progress, is_trail_of, trail_of }
 import ./round { Round }
 import ./rules { are_slots_in, helps }
+import ./train
 
 // The most stops that one move may reverse or relocate.
 pub type RunLength = Int where it >= 1
@@ -57,6 +58,9 @@ pub fn improved(round: Round, given: [Size], longest_run: RunLength) -> List<Siz
   spec door_limit = rules.door_lateness(round, given)
   claim is_improved(round, given, result, door_limit)
   claim rules.is_settled(round, result, longest_run, door_limit)
+  claim if rules.one_move_saves_train(round, given, longest_run) {
+    rules.catches_train(round, result)
+  }
 
   spec doors_first = descend(round, given, longest_run, door_limit: 0).0
   claim result == doors_first or rules.saves_train(round, result, doors_first)
@@ -67,7 +71,12 @@ pub fn improved(round: Round, given: [Size], longest_run: RunLength) -> List<Siz
   if outcome.train_lateness == 0 { return order }
 
   given_lateness = trail_of(round, given)[given.size].lateness
-  descend(round, order, longest_run, door_limit: given_lateness).0
+  (traded, traded_outcome) = descend(round, order, longest_run, door_limit: given_lateness)
+  if traded_outcome.train_lateness == 0 { return traded }
+
+  // Improving may have led away from a train that was one move off.
+  caught = train.caught_by_one_move(round, given, longest_run) else return traded
+  descend(round, caught, longest_run, door_limit: given_lateness).0
 }
 
 // Returns an order that no move improves, and its outcome.

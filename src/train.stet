@@ -7,13 +7,18 @@ import ./round { Round }
 import ./rules
 import ./search { RunLength }
 
-// True if the order misses the train, and one move would catch it with the doors no later in total.
-pub fn one_move_saves_train(round: Round, order: [Size], longest_run: RunLength) -> Bool {
+// If the order misses the train, makes the first move that catches it with the doors no later in
+// total, and returns the new order.
+pub fn caught_by_one_move(round: Round, order: [Size], longest_run: RunLength) -> List<Size>? {
   proved require round.fits(order)
-  claim result == rules.one_move_saves_train(round, order, longest_run)
+  claim (result is not none) == rules.one_move_saves_train(round, order, longest_run)
+  claim if result is some(moved) {
+    rules.catches_train(round, moved)
+      and search.is_improved(round, order, moved, rules.door_lateness(round, order))
+  }
 
   trail = trail_of(round, order)
-  if Outcome.after(round, trail[order.size]).train_lateness == 0 { return false }
+  if Outcome.after(round, trail[order.size]).train_lateness == 0 { return none }
 
   slots = slots_of(round, order)
   for from in 0..slots.size {
@@ -23,13 +28,17 @@ pub fn one_move_saves_train(round: Round, order: [Size], longest_run: RunLength)
           invariant none_saves_before(round, order, slots, longest_run, (from, size, to, turn))
 
           move = Move { from, size, to, is_reversed }
-          if would_save_train(round, order, slots, trail, move) { return true }
+          if would_save_train(round, order, slots, trail, move) {
+            var moved = copy order
+            move.apply(edit moved, slots)
+            return moved
+          }
         }
       }
     }
   }
 
-  false
+  none
 }
 
 // True if the move catches the train, with the doors no later in total than before it.

@@ -73,10 +73,12 @@ pub fn Ride.saves_train(self, other: Ride, given: Ride) -> Bool {
   @train_lateness == 0 and other.train_lateness > 0 and @door_lateness <= given.door_lateness
 }
 
-pub fn one_move_saves_train(round: Round, given: [Size], longest_run: Size) -> Bool {
+// The order made by the first move that saves the train.
+pub fn caught_by_one_move(round: Round, given: [Size], longest_run: Size) -> List<Size>? {
   as_given = ride(round, given)
   all_moves(round, longest_run)
-    .any(move => ride(round, moved(round, given, move)).saves_train(as_given, as_given))
+    .map(move => moved(round, given, move))
+    .first_where(order => ride(round, order).saves_train(as_given, as_given))
 }
 
 // The answer from before the train came first, which carriers know by heart.
@@ -86,8 +88,16 @@ pub fn doors_first(round: Round, given: [Size], longest_run: Size) -> List<Size>
 
 pub fn improved(round: Round, given: [Size], longest_run: Size) -> List<Size> {
   as_given = ride(round, given)
-  settled(round, doors_first(round, given, longest_run), longest_run, (trial, best) => {
-    trial.saves_train(best, as_given) or trial.is_better(best)
+  order = train_first(round, doors_first(round, given, longest_run), longest_run, as_given)
+  if ride(round, order).train_lateness == 0 { return order }
+
+  caught = caught_by_one_move(round, given, longest_run) else return order
+  train_first(round, caught, longest_run, as_given)
+}
+
+fn train_first(round: Round, first: [Size], longest_run: Size, given: Ride) -> List<Size> {
+  settled(round, first, longest_run, (trial, best) => {
+    trial.saves_train(best, given) or trial.is_better(best)
   })
 }
 
@@ -106,7 +116,7 @@ pub fn to_ride(round: Round, given: [Size], longest_run: Size, least_saving: Int
   order = improved(round, given, longest_run)
   savings = ride(round, order).savings(ride(round, given))
   if savings.any(minutes => minutes >= least_saving) { return order }
-  if one_move_saves_train(round, given, longest_run) { order } else { copy given }
+  if caught_by_one_move(round, given, longest_run) is not none { order } else { copy given }
 }
 
 // Makes each move on a copy, and rides the whole of it.

@@ -89,12 +89,12 @@ test "an order isn't kept if it misses a train that one move would catch" {
   expect_order(Round { ..round, train_time: each(9, 14) }, 5, [0, 1, 2])
 }
 
-test "the carrier then gets the improved order, and not the one that the move makes" {
+test "the carrier then catches it, even if putting the doors first would miss it" {
   households = [window(8, 11), window(1, 5), window(5, 7), window(10, 14)]
   round = road([5, 5, 1, 2], households, train_time: 15)
   expect timetable_of(round, [1, 2, 3, 0]).train_lateness == 0
   expect timetable_of(round, [2, 1, 0, 3]).train_lateness == 1
-  expect_order(round, 1000, [2, 1, 0, 3])
+  expect_order(round, 1000, [1, 2, 3, 0])
 }
 
 // The given order is at the station at 10, one move gets there at 8, and two at 6.
@@ -189,7 +189,8 @@ test "improving agrees with the plain model on each side of the saving" (
     times = improve(round, edit order, run, least_saving)
     expect order == model.to_ride(round, given, run, least_saving)
     expect times == timetable_of(round, order)
-    expect not model.one_move_saves_train(round, order, run)
+    expect model.caught_by_one_move(round, order, run) is none
+    expect times.train_lateness == 0 or model.caught_by_one_move(round, given, run) is none
   }
 }
 

@@ -113,11 +113,12 @@ test "an order that caught the train with the doors first is the one that's stil
   expect improved(round, [0, 1, 2, 3]).0 == [1, 3, 2, 0]
 }
 
-// This is the end of rule 8 in NOTES.md.
-test "the move that would catch the train is looked for from the result, not from the given order" {
+// This is rule 8 in NOTES.md.
+test "the move that would catch the train is looked for from the given order too" {
   households = [window(8, 11), window(1, 5), window(5, 7), window(10, 14)]
   round = on_a_road([5, 5, 1, 2, 0, 6], households, train_time: 15)
-  expect improved(round, [0, 1, 2, 3]).0 == [2, 1, 0, 3]
+  expect model.doors_first(round, [0, 1, 2, 3], 3) == [2, 1, 0, 3]
+  expect improved(round, [0, 1, 2, 3]).0 == [1, 2, 3, 0]
   expect lateness(round, [0, 1, 2, 3]) == (8, 2)
   expect lateness(round, [2, 1, 0, 3]) == (4, 1)
   expect lateness(round, [1, 2, 3, 0]) == (4, 0)
@@ -229,9 +230,9 @@ test "some near misses are caught and some aren't" {
 }
 
 test "one move saves the train only if it's missed, and the doors end up no later" {
-  expect train.one_move_saves_train(caught_for_two_minutes(), [0, 1, 2], 3)
-  expect not train.one_move_saves_train(caught_for_two_minutes(), [1, 2, 0], 3)
-  expect not train.one_move_saves_train(three_minutes_for_one(train_time: 18), [0, 1, 2], 3)
+  expect train.caught_by_one_move(caught_for_two_minutes(), [0, 1, 2], 3) == [0, 2, 1]
+  expect train.caught_by_one_move(caught_for_two_minutes(), [1, 2, 0], 3) is none
+  expect train.caught_by_one_move(three_minutes_for_one(train_time: 18), [0, 1, 2], 3) is none
 }
 
 test "a move that saves the train is found just where the plain model finds one" (
@@ -242,6 +243,5 @@ test "a move that saves the train is found just where the plain model finds one"
   var (round, given) = sample.make()
   station_arrival = model.ride(round, given).arrivals[given.size]
   round.train_time = u32((station_arrival - minutes).clamp(0, u32.max_value()))
-  expect train.one_move_saves_train(round, given, run)
-    == model.one_move_saves_train(round, given, run)
+  expect train.caught_by_one_move(round, given, run) == model.caught_by_one_move(round, given, run)
 }

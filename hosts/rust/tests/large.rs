@@ -161,6 +161,7 @@ fn improve_and_check(round: &Round, given: &[usize], longest_run: i64) -> (i128,
     assert!(after.door_lateness <= before.door_lateness);
     assert!(after.train_lateness <= before.train_lateness);
     if after.train_lateness > 0 {
+        check_train_is_out_of_reach(round, given, longest_run, before.door_lateness);
         check_train_is_out_of_reach(round, &order, longest_run, before.door_lateness);
     }
 
@@ -231,7 +232,7 @@ fn with_a_kitchen_running_behind_the_train_is_caught_where_a_move_can() {
         let (_, at_train) = improve_and_check(&round, &order, USUAL_LONGEST_RUN);
         missed += usize::from(at_train > 0);
     }
-    assert_eq!(missed, 77);
+    assert_eq!(missed, 76);
 }
 
 fn stops_of(timetable: &Timetable) -> Vec<usize> {
@@ -317,7 +318,7 @@ fn with_a_kitchen_running_behind_a_relief_gets_most_lunches_onto_the_train() {
             .map(|(round, order)| share_and_check(&round, &order, room).missed_lunches)
             .sum::<i64>()
     });
-    assert_eq!(missed_lunches, [77 * 30, 23]);
+    assert_eq!(missed_lunches, [76 * 30, 23]);
     let [alone, shared] = missed_lunches;
     assert_readme_says(&format!(
         "{alone} lunches miss the train, and with one who has room for six tins, {shared} do"
