@@ -98,14 +98,22 @@ test "the carrier then catches it, even if putting the doors first would miss it
 }
 
 // The given order is at the station at 10, one move gets there at 8, and two at 6.
-fn two_moves_from_the_train() -> Round { road([2, 1, 3, 5, 4], [window(0, 30); 5], train_time: 7) }
+fn two_moves_from_the_train(train_time: Minutes) -> Round {
+  road([2, 1, 3, 5, 4], [window(0, 30); 5], train_time)
+}
 
-// This is NOTES.md's open question.
-test "an order is kept if it takes two moves to catch the train, and they save too little" {
-  round = two_moves_from_the_train()
+test "an order that catches a missed train is worth learning, however little it saves" {
+  round = two_moves_from_the_train(train_time: each(6, 7))
+  expect_order(round, each(4, 5, 1000), [1, 0, 2, 4, 3])
+  expect improved(round, 5).station_arrival == 6
+}
+
+test "if both orders miss the train, or both catch it, the least saving decides" {
+  (train_time, missed_by) = each((5, 5), (10, 0))
+  round = two_moves_from_the_train(u32(train_time))
   expect_order(round, 4, [1, 0, 2, 4, 3])
   expect_order(round, 5, [0, 1, 2, 3, 4])
-  expect (improved(round, 4).train_lateness, improved(round, 5).train_lateness) == (0, 3)
+  expect improved(round, 5).train_lateness == missed_by
 }
 
 test "a move that's longer than the longest run doesn't count" {
@@ -143,12 +151,10 @@ test "if the relief is sent, the least saving changes nothing" {
   expect shared.carrier.visits.map(visit => (visit.household, visit.arrival)) == [(1, 5), (2, 8)]
 }
 
-// This is rule 13 in NOTES.md.
-test "an order isn't kept if it misses the train and a handover is allowed" {
-  round = two_moves_from_the_train()
-  expect shared_with(round, 0, room: 3, least_saving: 5) == not_sent(round, [1, 0, 2, 4, 3], 0)
-  expect shared_with(round, 0, room: 0, least_saving: 5) == not_sent(round, [0, 1, 2, 3, 4], 5)
-  expect shared_with(round, 30, room: 3, least_saving: 5) == not_sent(round, [0, 1, 2, 3, 4], 5)
+test "a relief who isn't sent doesn't decide whether the train is caught" {
+  round = two_moves_from_the_train(train_time: each(6, 7))
+  expect shared_with(round, each(0, 30), room: each(0, 3), least_saving: 5)
+    == not_sent(round, [1, 0, 2, 4, 3], 0)
 }
 
 test "a bad order is refused whatever the least saving" {
