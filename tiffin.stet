@@ -54,6 +54,12 @@ export fn improve(
     order == today or rules.best_saving(round, today, order) < least_saving
   }
 
+  // A least saving never changes how many lunches miss the train.
+  claim if succeeds {
+    today = search.improved(round, old order, longest_run)
+    rules.missed_lunches(round, order) == rules.missed_lunches(round, today)
+  }
+
   // This says exactly when the given order is kept.
   claim if succeeds {
     today = search.improved(round, old order, longest_run)
@@ -252,6 +258,19 @@ export fn share(
   prove shared.missed_lunches == rules.missed_lunches(from_station, taken)
   proof chosen.stretch.meaning().misses_fewest(round, improved, order, relief)
   shared
+}
+
+// A least saving never changes how many lunches miss the train, whether or not the relief is sent.
+pub proof fn least_saving_loses_no_lunch(
+  round: Round,
+  order: [Size],
+  longest_run: RunLength,
+  relief: Relief,
+  least_saving: LeastSaving,
+) {
+  require rules.visits_each_once(round, order)
+  claim share(round, order, longest_run, relief, least_saving).missed_lunches
+    == share(round, order, longest_run, relief, 0).missed_lunches
 }
 
 // Returns the timetable of an order as it stands. The order lists each household's number once.
