@@ -1,7 +1,7 @@
 # Notes
 
 ## Open questions about the spec
-- **Should an order that catches the train always be worth learning?** The least saving's ticket doesn't mention catching the train, and by its words a carrier would keep an order that misses it by a minute. That can break rules 8 and 13, so on just those rounds the rules win, and he gets the improved order however little it saves. Elsewhere the ticket is followed. So if it takes two moves to catch the train, and they save too little, `improve` keeps the given order and every lunch misses the train. `share` does the same, unless a handover is allowed, and then its carrier gets the improved order where `improve` wouldn't give it. A yes would put those lunches on the train and make the two calls agree, and carriers would learn a few more orders.
+None.
 
 ## Rules that must always hold
 The *improved order* is the one that the search ends with, whatever the least saving.
@@ -17,12 +17,13 @@ The *improved order* is the one that the search ends with, whatever the least sa
 9. No minute at a door is spent just to miss the train by less.
 10. Carriers learn their rounds by heart. So the improved order is the one that putting the doors first gives, unless that one misses the train and the improved order catches it.
 11. The relief never gets more tins than he has room for, and the carrier keeps at least one.
-12. The relief is sent only if that gets the carrier onto a train that the improved order misses. Otherwise the carrier rides what improving gives with the same least saving, or the improved order if rule 13 needs it. If the relief is sent, the least saving changes nothing.
+12. The relief is sent only if that gets the carrier onto a train that the improved order misses. Otherwise the carrier rides just what improving gives with the same least saving. If the relief is sent, the least saving changes nothing.
 13. No allowed handover would leave fewer lunches missing the train. A handover is one stretch of the improved order's unpinned stops. It's allowed if the carrier then catches the train and rules 4 and 11 hold, so the relief may miss it. Handovers are compared as they're made, and not as they'd be once each rider's stops are improved.
 14. After a handover, each rider's stops are improved as a round of their own, and no more tins change hands. Rules 7 to 10 hold of each, with the order that the handover left him as the given one.
 15. Improving gives either the given order or the improved one, and never a third. The timetable is that of the order that's to be ridden.
-16. The given order is kept, though a move would improve it, unless the improved one is worth learning or rule 8 or 13 needs it. It's worth learning if, as a whole, it saves at least the least saving in one of the doors' total lateness, the arrival at the station and the riding. The three aren't added together, and a loss in one doesn't count against another.
+16. The given order is kept, though a move would improve it, unless the improved one is worth learning. It's worth learning if it catches a train that the given order misses, or if, as a whole, it saves at least the least saving in one of the doors' total lateness, the arrival at the station and the riding. The three aren't added together, and a loss in one doesn't count against another.
 17. A least saving of 0 always gives the improved order, and a negative one is refused.
+18. A least saving never changes how many lunches miss the train.
 
 ## Other rules that a user would notice
 - A window includes both its ends, and reaching the station in the minute that the train leaves catches it.

@@ -96,7 +96,7 @@ fn main() -> Result<(), Box<dyn std::error::Error>> {
 }
 ```
 
-**The train is the exception.** If your order misses it, and one move would catch it with the doors no later in total, you get the improved order however little that saves. If it takes two moves or more, and they save too little, your order stays and misses the train. So look at `train_lateness`, and try 0 if it's missed.
+**The train is the exception.** An improved order that catches a train which yours misses is always worth learning, however little it saves. So a least saving never changes how many lunches miss the train.
 
 ## Sharing a round with a relief
 `share` takes what `improve` does, and before the least saving a `Relief`: the minute at which he sets off, and the most tins that he has room for. It never rewrites your order. It returns the carrier's timetable, the relief's if he's sent, and the number of lunches that miss the train.
@@ -141,7 +141,7 @@ fn main() -> Result<(), Box<dyn std::error::Error>> {
 4. The one with the fewest lunches missing the train is chosen, comparing them as they're made, before step 5. Ties go to the least lateness at the doors, then the fewest tins, then the earliest stretch, then forward.
 5. Each rider's stops are then improved as a round of their own, and no more tins change hands.
 
-If the relief is sent, the least saving changes nothing. If he isn't, the carrier gets what `improve` gives with the same least saving. But if that would miss the train, and a handover is allowed, he gets the improved order, which then catches it with no relief.
+If the relief is sent, the least saving changes nothing. If he isn't, the carrier gets what `improve` gives with the same least saving.
 
 The tests give it 200 rounds of 30 tins with one kitchen 15 minutes behind. With no relief, 2280 lunches miss the train, and with one who has room for six tins, 23 do. With runs of 3, a call takes little longer than `improve`: room for all of 600 stops added about 6 seconds.
 
@@ -153,7 +153,8 @@ Of `improve`, for every round and order that it accepts:
 - A round that met every window still does, and one that caught the train still does.
 - Neither the total lateness at the doors nor the lateness for the train increases.
 - The order changes only for a better one.
-- You get the improved order if it's worth learning, as it always is with a least saving of 0. You also get it if yours misses the train and one move would save the train. Otherwise you keep yours.
+- You get the improved order if it's worth learning, as it always is with a least saving of 0. Otherwise you keep yours.
+- The least saving doesn't change how many lunches miss the train.
 - If the result misses the train, no single move from it, or from the order you gave, would save the train.
 - No single move would make the improved order better.
 - The improved order is the doors-first order, unless that misses the train and the improved order catches it.
@@ -162,7 +163,8 @@ Of `share`, for every round, order and relief that it accepts:
 - Every household is collected exactly once, by one rider or the other. The relief never gets a pinned stop, or more tins than he has room for.
 - A pinned stop comes one place sooner for each stop that's handed over from before it in the improved order, and otherwise keeps its place.
 - The relief is sent exactly when the improved order misses the train and a handover is allowed, whatever the least saving, and the carrier then catches it.
-- If the relief isn't sent, the carrier rides what `improve` gives. But if that misses the train and a handover is allowed, the carrier rides the improved order.
+- If the relief isn't sent, the carrier rides what `improve` gives.
+- The least saving doesn't change how many lunches miss the train.
 - If the carrier misses the train, no single move from his order, or from the one you gave, would save the train. That isn't promised for the relief, since step 5 never makes his doors later in total, even to catch the train.
 - The handover is the one that step 4 describes. Each rider then gets the improved order of his own stops.
 - `missed_lunches` is exact, and no allowed handover would leave fewer missing the train. That compares handovers as they're made, before step 5.

@@ -19,7 +19,7 @@ export const usual_longest_run = 3
 // Catching the train comes first, within the given order's total lateness at the doors.
 //
 // The order stays as it is unless the new one saves at least `least_saving` minutes at the doors,
-// at the station or in riding, or one move would catch a train that it misses.
+// at the station or in riding, or catches a train that the given one misses.
 export fn improve(
   round: Round,
   edit order: [Size],
@@ -43,9 +43,9 @@ export fn improve(
   spec door_limit = rules.door_lateness(round, old order)
   claim order == old order or rules.is_better(round, order, old order, door_limit)
 
-  // A carrier who catches the train learns nothing new for less than the least saving, and nobody
-  // is denied an order that saves that much.
-  claim if order != old order and rules.catches_train(round, old order) {
+  // Unless it's to catch a train that he would miss, a carrier learns nothing new for less than the
+  // least saving. Nobody is denied an order that saves that much.
+  claim if order != old order and not rules.saves_train(round, order, old order) {
     rules.best_saving(round, order, old order) >= least_saving
   }
 
@@ -63,7 +63,7 @@ export fn improve(
   // This says exactly when the given order is kept.
   claim if succeeds {
     today = search.improved(round, old order, longest_run)
-    order == rules.to_ride(round, old order, today, longest_run, least_saving)
+    order == rules.to_ride(round, old order, today, least_saving)
   }
 
   // No move that would improve it is left, unless a least saving keeps the given order.
@@ -95,7 +95,7 @@ export fn improve(
 
   round.check_order(order)
   improved = search.improved(round, order, longest_run)
-  ridden = saving.order_to_ride(round, order, improved, longest_run, least_saving)
+  ridden = saving.order_to_ride(round, order, improved, least_saving)
 
   // A round meets every window exactly when its doors' lateness is 0, and that total hasn't grown.
   proof rules.on_time_is_no_lateness(round, order)
@@ -111,8 +111,7 @@ export fn improve(
 // one stretch of it to the relief, provided that the carrier then catches the train, and that
 // neither the doors' total lateness nor the relief's for the train is more than the given order's.
 //
-// If the relief isn't sent, the carrier gets what `improve` gives with the same `least_saving`. But
-// he isn't left with an order that misses the train when a handover is allowed.
+// If the relief isn't sent, the carrier gets what `improve` gives with the same `least_saving`.
 export fn share(
   round: Round,
   order: [Size],
@@ -196,14 +195,10 @@ export fn share(
       or every stretch: rules.Stretch { not stretch.is_allowed(round, today, order, relief) }
   }
 
-  // Without him, the carrier rides what `improve` gives, unless that would lose lunches that a
-  // handover would save.
+  // Without him, the carrier rides what `improve` gives.
   claim if succeeds and result.relief is none {
     today = search.improved(round, order, longest_run)
-    ridden = rules.to_ride(round, order, today, longest_run, least_saving)
-    loses_lunches = not rules.catches_train(round, ridden)
-      and any stretch: rules.Stretch { stretch.is_allowed(round, today, order, relief) }
-    rules.carrier_stops(result) == if loses_lunches { today } else { ridden }
+    rules.carrier_stops(result) == rules.to_ride(round, order, today, least_saving)
   }
 
   claim if succeeds and result.relief is none and least_saving == 0 {
@@ -231,17 +226,15 @@ export fn share(
   round.check_order(order)
   improved = search.improved(round, order, longest_run)
   proof rules.pins_match(round, order, improved)
-  if Outcome.of(round, improved).train_lateness == 0 {
-    ridden = saving.order_to_ride(round, order, improved, longest_run, least_saving)
+  misses_train = Outcome.of(round, improved).train_lateness > 0
+  best = if misses_train { handover.best(round, improved, order, relief) } else { none }
+  chosen = best else {
+    ridden = saving.order_to_ride(round, order, improved, least_saving)
+    prove if not rules.catches_train(round, ridden) {
+      rules.is_train_out_of_reach(round, order, order, longest_run)
+        and rules.is_train_out_of_reach(round, order, ridden, longest_run)
+    }
 
-    // No lunch may miss a train that a handover would catch, and `improved` needs no relief for it.
-    loses_lunches = Outcome.of(round, ridden).train_lateness > 0
-      and handover.best(round, improved, order, relief) is not none
-    return SharedRound.alone(round, if loses_lunches { improved } else { ridden })
-  }
-
-  chosen = handover.best(round, improved, order, relief) else {
-    ridden = saving.order_to_ride(round, order, improved, longest_run, least_saving)
     return SharedRound.alone(round, ridden)
   }
 

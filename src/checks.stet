@@ -167,7 +167,8 @@ pub proof fn better_puts_the_train_first(
   claim if is_better and door_limit == 0 { extra_at_doors <= 0 }
 }
 
-// What's worth learning, in the numbers that a planner sees. Any one of the three is enough.
+// What's worth learning, in the numbers that a planner sees. Any one of the three savings is
+// enough, and so is the train.
 pub proof fn one_saving_is_enough(
   round: Round,
   order: [Size],
@@ -182,6 +183,11 @@ pub proof fn one_saving_is_enough(
     == (times.door_lateness + least_saving <= given_times.door_lateness
       or times.station_arrival + least_saving <= given_times.station_arrival
       or times.riding + least_saving <= given_times.riding)
+
+  spec is_worth_learning = rules.best_saving(round, order, given) >= least_saving
+    or times.station_arrival <= round.train_time < given_times.station_arrival
+  claim rules.to_ride(round, given, order, least_saving)
+    == if is_worth_learning { order } else { given }
 }
 
 // A move really is a run cut out of the unpinned stops and pasted back among the rest.

@@ -35,13 +35,16 @@ pub fn Outcome.after(round: Round, last: Progress) -> Outcome {
   }
 }
 
+// True if this catches a train that `other` misses.
+pub fn Outcome.saves_train(self, other: Outcome) -> Bool {
+  @train_lateness == 0 and other.train_lateness > 0
+}
+
 // Missing the train makes every lunch late, so catching it is worth a total of up to `door_limit`
 // at the doors. Otherwise the doors come first, but never at the cost of more lateness for the
 // train.
 pub fn Outcome.beats(self, other: Outcome, door_limit: i128) -> Bool {
-  if @train_lateness == 0 and other.train_lateness > 0 and @door_lateness <= door_limit {
-    return true
-  }
+  if @saves_train(other) and @door_lateness <= door_limit { return true }
 
   @train_lateness <= other.train_lateness
     and (@door_lateness, @station_arrival, @riding)

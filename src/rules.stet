@@ -238,13 +238,7 @@ pub spec fn best_saving(round: Round, order: [Size], given: [Size]) -> Int {
 }
 
 // The order that improving gives, where `improved` is the one that the search ends with.
-pub spec fn to_ride(
-  round: Round,
-  given: [Size],
-  improved: [Size],
-  longest_run: Int,
-  least_saving: Int,
-) -> [Size] {
-  if best_saving(round, improved, given) >= least_saving { return improved }
-  if one_move_saves_train(round, given, longest_run) { improved } else { given }
+pub spec fn to_ride(round: Round, given: [Size], improved: [Size], least_saving: Int) -> [Size] {
+  if saves_train(round, improved, given) { return improved }
+  if best_saving(round, improved, given) >= least_saving { improved } else { given }
 }

@@ -114,9 +114,9 @@ pub fn Ride.savings(self, given: Ride) -> List<Int> {
 // The order that improving gives with a least saving.
 pub fn to_ride(round: Round, given: [Size], longest_run: Size, least_saving: Int) -> List<Size> {
   order = improved(round, given, longest_run)
-  savings = ride(round, order).savings(ride(round, given))
-  if savings.any(minutes => minutes >= least_saving) { return order }
-  if caught_by_one_move(round, given, longest_run) is not none { order } else { copy given }
+  (before, after) = (ride(round, given), ride(round, order))
+  if before.train_lateness > 0 and after.train_lateness == 0 { return order }
+  if after.savings(before).any(minutes => minutes >= least_saving) { order } else { copy given }
 }
 
 // Makes each move on a copy, and rides the whole of it.
@@ -219,20 +219,4 @@ pub fn chosen_handover(
   allowed_handovers(round, order, ride(round, given), relief)
     .sorted_by(handover => (handover.missed_lunches(), handover.door_lateness()))
     .first()
-}
-
-// The carrier's order when the relief isn't sent. No allowed handover may leave fewer lunches
-// missing the train.
-pub fn to_ride_alone(
-  round: Round,
-  given: [Size],
-  longest_run: Size,
-  relief: Relief,
-  least_saving: Int,
-) -> List<Size> {
-  order = to_ride(round, given, longest_run, least_saving)
-  missed_lunches = if ride(round, order).train_lateness > 0 { order.size } else { 0 }
-  today = improved(round, given, longest_run)
-  handovers = allowed_handovers(round, today, ride(round, given), relief)
-  if handovers.any(handover => handover.missed_lunches() < missed_lunches) { today } else { order }
 }

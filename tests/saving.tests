@@ -116,11 +116,9 @@ test "if both orders miss the train, or both catch it, the least saving decides"
   expect improved(round, 5).train_lateness == missed_by
 }
 
-test "a move that's longer than the longest run doesn't count" {
+test "the train is worth learning whatever the longest run" {
   round = road([3, 2, 1], [window(0, 30); 3], train_time: 6)
-  expect_order(round, 0, [2, 1, 0], longest_run: 1)
-  expect_order(round, 5, [0, 1, 2], longest_run: 1)
-  expect_order(round, 5, [2, 1, 0], longest_run: 2)
+  expect_order(round, each(0, 5), [2, 1, 0], longest_run: each(1, 2))
 }
 
 fn shared_with(round: Round, start_time: Minutes, room: Size, least_saving: Size) -> SharedRound {
@@ -216,7 +214,7 @@ test "sharing agrees with the plain model on each side of the saving" (
     if is_sent {
       expect shared == share(round, given, run, relief, 0)
     } else {
-      order = model.to_ride_alone(round, given, run, relief, least_saving)
+      order = model.to_ride(round, given, run, least_saving)
       missed_lunches = if model.ride(round, order).train_lateness > 0 { order.size } else { 0 }
       expect shared == not_sent(round, order, missed_lunches)
     }

@@ -235,6 +235,12 @@ test "one move saves the train only if it's missed, and the doors end up no late
   expect train.caught_by_one_move(three_minutes_for_one(train_time: 18), [0, 1, 2], 3) is none
 }
 
+test "a move that's longer than the longest run doesn't count" {
+  round = on_a_road([3, 2, 1, 0, 6], [window(0, 30); 3], train_time: 6)
+  expect train.caught_by_one_move(round, [0, 1, 2], 1) is none
+  expect train.caught_by_one_move(round, [0, 1, 2], 2) == [2, 1, 0]
+}
+
 test "a move that saves the train is found just where the plain model finds one" (
   sample: Sample,
   run: RunLength,

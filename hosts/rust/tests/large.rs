@@ -336,14 +336,12 @@ fn check_least_saving(round: &Round, given: &[usize], least_saving: i64) -> bool
     let before = ride(round, given, 0, 0);
     let is_worth_learning = before.door_lateness - after.door_lateness >= least_saving.into()
         || before.station_arrival - after.station_arrival >= least_saving
-        || before.riding - after.riding >= least_saving;
-    if order == improved {
-        assert!(order == given || is_worth_learning || before.train_lateness > 0);
-    } else {
-        assert!(order == given && !is_worth_learning);
-        if before.train_lateness > 0 {
-            check_train_is_out_of_reach(round, given, USUAL_LONGEST_RUN, before.door_lateness);
-        }
+        || before.riding - after.riding >= least_saving
+        || (before.train_lateness > 0 && after.train_lateness == 0);
+    assert_eq!(order, if is_worth_learning { &improved } else { given });
+    assert_eq!(timetable.train_lateness > 0, after.train_lateness > 0);
+    if order != improved && before.train_lateness > 0 {
+        check_train_is_out_of_reach(round, given, USUAL_LONGEST_RUN, before.door_lateness);
     }
 
     let relief = Relief {
@@ -352,9 +350,11 @@ fn check_least_saving(round: &Round, given: &[usize], least_saving: i64) -> bool
     };
     let [plain, shared] = [0, least_saving]
         .map(|minutes| share(round, given, USUAL_LONGEST_RUN, &relief, minutes).unwrap());
-    if shared != plain {
-        assert!(plain.relief.is_none() && shared.relief.is_none());
-        assert_eq!(shared.carrier, timetable);
+    assert_eq!(shared.missed_lunches, plain.missed_lunches);
+    if plain.relief.is_some() {
+        assert_eq!(shared, plain);
+    } else {
+        assert_eq!((shared.carrier, shared.relief), (timetable, None));
     }
     order != improved
 }
@@ -365,6 +365,18 @@ fn a_least_saving_keeps_the_rules_on_late_mornings() {
         let mornings = (0..200).map(|seed| late_morning(seed, 30));
         let kept = mornings.filter(|(round, order)| check_least_saving(round, order, least_saving));
         assert!((1..200).contains(&kept.count()));
+    }
+}
+
+#[test]
+fn a_least_saving_costs_no_train_that_leaves_a_little_earlier() {
+    for seed in 0..200 {
+        let Sample {
+            mut round, on_time, ..
+        } = solvable_round(seed, 30, 30);
+        round.train_time -= 8;
+        assert_eq!(lateness(&ride(&round, &on_time, 0, 0)), (0, 3));
+        check_least_saving(&round, &on_time, 5);
     }
 }
 
