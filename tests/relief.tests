@@ -173,6 +173,61 @@ test "the lunches that miss the train are counted after the relief's stops are i
   expect stops(riders(shared).1) == [2, 3, 0] and shared.missed_lunches == 0
 }
 
+test "the relief spends minutes at the doors to catch the train, within the given order's total" {
+  households = [window(8, 11), window(8, 12), window(9, 17), window(6, 7)]
+  round = road([1, 4, 9, 4], households, train_time: 13)
+  expect timetable_of(round, [0, 1, 2, 3]).door_lateness == 14
+
+  shared = shared_with(round, start_time: 3)
+  (carrier, relief) = riders(shared)
+  expect stops(carrier) == [2]
+  expect stops(relief) == [0, 1, 3] or stops(relief) == [0, 3, 1]
+  expect relief.late_stops == [late(3, 4)] and relief.station_arrival == 13
+  expect shared.missed_lunches == 0
+}
+
+test "the carrier's minutes at the doors count against what the relief may spend" {
+  households = [window(4, 5), window(8, 9), window(8, 13), window(9, 18)]
+  round = road([6, 4, 1, 9], households, train_time: 13)
+  expect timetable_of(round, [0, 1, 2, 3]).door_lateness == 2
+  backward = Timetable.of(round.from_station(0), [2, 1])
+  expect (backward.door_lateness, backward.train_lateness) == (2, 0)
+
+  shared = shared_with(round, start_time: 0)
+  (carrier, relief) = riders(shared)
+  expect stops(carrier) == [0, 3] and carrier.door_lateness == 1
+  expect stops(relief) == [1, 2] and relief.train_lateness == 3
+  expect shared.missed_lunches == 2
+}
+
+test "the relief's move may bring the two riders to exactly the given order's total" {
+  households = [
+    window(0, 3),
+    window(9, 10),
+    window(12, 23),
+    window(5, 25),
+    window(6, 20),
+    window(12, 25),
+  ]
+  round = road([8, 5, 5, 7, 2, 8], households, train_time: 15)
+  expect timetable_of(round, model.in_number_order(round)).door_lateness == 6
+
+  shared = shared_with(round, start_time: 4)
+  (carrier, relief) = riders(shared)
+  expect stops(relief) == [4, 1, 2] and shared.missed_lunches == 0
+  expect (carrier.door_lateness, relief.door_lateness) == (5, 1)
+}
+
+test "once the relief catches the train, his order goes on improving" {
+  households = [window(10, 12), window(8, 10), window(13, 17), window(4, 24), window(8, 18)]
+  round = road([7, 6, 8, 10, 1], households, train_time: 15)
+
+  // He's handed [1, 3, 2, 0], from which this takes more than one move.
+  (_, relief) = riders(shared_with(round, start_time: 4, room: 4))
+  expect stops(relief) == [3, 0, 2, 1]
+  expect (relief.door_lateness, relief.train_lateness) == (5, 0)
+}
+
 // This is the end of rule 13 in NOTES.md.
 test "handovers are compared as they're made, and not as they'd be once improved" {
   households = [window(2, 6), window(4, 6), window(9, 13), window(4, 8)]
