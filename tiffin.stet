@@ -74,8 +74,8 @@ export fn improve(
   // The train is missed only if no move would catch it, from the given order or from the result,
   // with the doors no later than they were given.
   claim if succeeds and not rules.catches_train(round, order) {
-    rules.is_train_out_of_reach(round, old order, old order, longest_run)
-      and rules.is_train_out_of_reach(round, old order, order, longest_run)
+    rules.is_train_out_of_reach(round, old order, longest_run, door_limit)
+      and rules.is_train_out_of_reach(round, order, longest_run, door_limit)
   }
 
   // Carriers learn their rounds by heart, so the order that gives up nothing at the doors is passed
@@ -206,9 +206,16 @@ export fn share(
   }
 
   // As in `improve`, he never misses a train that one move would catch.
+  spec door_limit = rules.door_lateness(round, order)
   claim if succeeds and result.carrier.train_lateness > 0 {
-    rules.is_train_out_of_reach(round, order, order, longest_run)
-      and rules.is_train_out_of_reach(round, order, rules.carrier_stops(result), longest_run)
+    rules.is_train_out_of_reach(round, order, longest_run, door_limit)
+      and rules.is_train_out_of_reach(round, rules.carrier_stops(result), longest_run, door_limit)
+  }
+
+  // Nor does the relief, by one move from his result, counting both riders' doors.
+  claim if succeeds and result.relief is some(times) and times.train_lateness > 0 {
+    left = door_limit - result.carrier.door_lateness
+    rules.is_train_out_of_reach(from_station, rules.relief_stops(result), longest_run, left)
   }
 
   // The relief is given the best handover, and then each rider's stops are improved by themselves.
@@ -231,8 +238,8 @@ export fn share(
   chosen = best else {
     ridden = saving.order_to_ride(round, order, improved, least_saving)
     prove if not rules.catches_train(round, ridden) {
-      rules.is_train_out_of_reach(round, order, order, longest_run)
-        and rules.is_train_out_of_reach(round, order, ridden, longest_run)
+      rules.is_train_out_of_reach(round, order, longest_run, door_limit)
+        and rules.is_train_out_of_reach(round, ridden, longest_run, door_limit)
     }
 
     return SharedRound.alone(round, ridden)

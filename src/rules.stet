@@ -208,26 +208,27 @@ pub spec fn is_settled(round: Round, order: [Size], longest_run: Int, door_limit
   }
 }
 
-// True if each move that would catch the train leaves the doors later in total than `given` does.
+// True if each move that would catch the train leaves the doors later in total than `door_limit`.
 // This doesn't go by `is_better`, so that a slip there can't excuse a missed train.
 pub spec fn is_train_out_of_reach(
   round: Round,
-  given: [Size],
   order: [Size],
   longest_run: Int,
+  door_limit: Int,
 ) -> Bool {
   slots = slots_of(round, order)
   every move: Move {
     moved = move.applied(order, slots)
     if move.fits(slots.size) and move.size <= longest_run and catches_train(round, moved) {
-      door_lateness(round, moved) > door_lateness(round, given)
+      door_lateness(round, moved) > door_limit
     }
   }
 }
 
 // True if the order misses the train, and one move would catch it with the doors no later in total.
 pub spec fn one_move_saves_train(round: Round, order: [Size], longest_run: Int) -> Bool {
-  not catches_train(round, order) and not is_train_out_of_reach(round, order, order, longest_run)
+  not catches_train(round, order)
+    and not is_train_out_of_reach(round, order, longest_run, door_lateness(round, order))
 }
 
 // The most minutes that `order` saves on `given` in any one thing.
