@@ -19,7 +19,7 @@ The *improved order* is the one that the search ends with, whatever the least sa
 11. The relief never gets more tins than he has room for, and the carrier keeps at least one.
 12. The relief is sent only if that gets the carrier onto a train that the improved order misses. Otherwise the carrier rides just what improving gives with the same least saving. If the relief is sent, the least saving changes nothing.
 13. No allowed handover would leave fewer lunches missing the train. A handover is one stretch of the improved order's unpinned stops. It's allowed if the carrier then catches the train and rules 4 and 11 hold, so the relief may miss it. Handovers are compared as they're made, and not as they'd be once each rider's stops are improved.
-14. After a handover, each rider's stops are improved as a round of their own, and no more tins change hands. Rules 7 to 10 hold of each, with the order that the handover left him as the given one.
+14. After a handover, each rider's stops are improved as a round of their own, and no more tins change hands. Rules 7 to 10 hold of that, with the order that the handover left him as the given one. If the relief then misses a train that one move would catch, with the two riders' total at the doors no more than the planner's given order's, he makes that move and goes on improving. That changes neither the handover nor the carrier's order.
 15. Improving gives either the given order or the improved one, and never a third. The timetable is that of the order that's to be ridden.
 16. The given order is kept, though a move would improve it, unless the improved one is worth learning. It's worth learning if it catches a train that the given order misses, or if, as a whole, it saves at least the least saving in one of the doors' total lateness, the arrival at the station and the riding. The three aren't added together, and a loss in one doesn't count against another.
 17. A least saving of 0 always gives the improved order, and a negative one is refused.

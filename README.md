@@ -140,6 +140,7 @@ fn main() -> Result<(), Box<dyn std::error::Error>> {
 3. A handover is *allowed* if the carrier keeps a stop and catches the train, the two riders' total lateness at the doors is no more than that of the order you gave, and the relief is no later for the train than that order is. If none is allowed, he isn't sent.
 4. The one with the fewest lunches missing the train is chosen, comparing them as they're made, before step 5. Ties go to the least lateness at the doors, then the fewest tins, then the earliest stretch, then forward.
 5. Each rider's stops are then improved as a round of their own, and no more tins change hands.
+6. If the relief still misses the train, and one move of his would catch it with the two riders' total at the doors no more than that of the order you gave, he makes that move and goes on improving.
 
 If the relief is sent, the least saving changes nothing. If he isn't, the carrier gets what `improve` gives with the same least saving.
 
@@ -165,8 +166,9 @@ Of `share`, for every round, order and relief that it accepts:
 - The relief is sent exactly when the improved order misses the train and a handover is allowed, whatever the least saving, and the carrier then catches it.
 - If the relief isn't sent, the carrier rides what `improve` gives.
 - The least saving doesn't change how many lunches miss the train.
-- If the carrier misses the train, no single move from his order, or from the one you gave, would save the train. That isn't promised for the relief, since step 5 never makes his doors later in total, even to catch the train.
-- The handover is the one that step 4 describes. Each rider then gets the improved order of his own stops.
+- If the carrier misses the train, no single move from his order, or from the one you gave, would save the train.
+- If the relief misses the train, no single move from his order would save the train, counting both riders' doors.
+- The handover is the one that step 4 describes. Each rider then gets the improved order of his own stops, unless the relief's misses the train and he gets one that catches it.
 - `missed_lunches` is exact, and no allowed handover would leave fewer missing the train. That compares handovers as they're made, before step 5.
 - Neither the total lateness at all the doors nor either rider's lateness for the train is more than in the order you gave.
 

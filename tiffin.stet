@@ -110,6 +110,7 @@ export fn improve(
 // Improves the order as `improve` does, but without rewriting it. If that misses the train, hands
 // one stretch of it to the relief, provided that the carrier then catches the train, and that
 // neither the doors' total lateness nor the relief's for the train is more than the given order's.
+// The relief may spend what the carrier leaves of that total to catch the train himself.
 //
 // If the relief isn't sent, the carrier gets what `improve` gives with the same `least_saving`.
 export fn share(
@@ -219,14 +220,16 @@ export fn share(
   }
 
   // The relief is given the best handover, and then each rider's stops are improved by themselves.
+  // The relief goes beyond that only to catch the train.
   claim if succeeds and result.relief is not none {
     today = search.improved(round, order, longest_run)
+    left = door_limit - result.carrier.door_lateness
     not rules.catches_train(round, today) and any stretch: rules.Stretch {
       stretch.is_best(round, today, order, relief)
         and rules.carrier_stops(result)
           == search.improved(round, stretch.kept(round, today), longest_run)
         and rules.relief_stops(result)
-          == search.improved(from_station, stretch.taken(round, today), longest_run)
+          == search.improved_within(from_station, stretch.taken(round, today), longest_run, left)
     }
   }
 
@@ -247,7 +250,10 @@ export fn share(
 
   relief_round = round.from_station(relief.start_time)
   kept = search.improved(round, chosen.kept, longest_run)
-  taken = search.improved(relief_round, chosen.taken, longest_run)
+
+  // The relief's train is worth whatever the carrier leaves of the given total at the doors.
+  left = Outcome.of(round, order).door_lateness - Outcome.of(round, kept).door_lateness
+  taken = search.improved_within(relief_round, chosen.taken, longest_run, door_limit: left)
   shared = SharedRound.of(Timetable.of(round, kept), Timetable.of(relief_round, taken))
 
   // Improving only reorders a rider's stops and makes him no later, so the handover's rules hold.

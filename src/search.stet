@@ -79,6 +79,26 @@ pub fn improved(round: Round, given: [Size], longest_run: RunLength) -> List<Siz
   descend(round, caught, longest_run, door_limit: given_lateness).0
 }
 
+// Returns what `improved` does, unless that misses a train which one move from it would catch with
+// a total of up to `door_limit` at the doors. Then it makes that move, and goes on improving.
+pub fn improved_within(
+  round: Round,
+  given: [Size],
+  longest_run: RunLength,
+  door_limit: i128,
+) -> List<Size> {
+  proved require round.fits(given), door_limit >= rules.door_lateness(round, given)
+  claim is_improved(round, given, result, door_limit)
+  claim rules.is_settled(round, result, longest_run, door_limit)
+
+  spec usual = improved(round, given, longest_run)
+  claim result == usual or rules.saves_train(round, result, usual)
+
+  order = improved(round, given, longest_run)
+  if Outcome.of(round, order).train_lateness == 0 { return order }
+  descend(round, order, longest_run, door_limit).0
+}
+
 // Returns an order that no move improves, and its outcome.
 pub fn descend(
   round: Round,

@@ -95,6 +95,20 @@ pub fn improved(round: Round, given: [Size], longest_run: Size) -> List<Size> {
   train_first(round, caught, longest_run, as_given)
 }
 
+// The relief's order in his own round, where the carrier is `carrier_lateness` late at the doors.
+pub fn relief_order(
+  round: Round,
+  longest_run: Size,
+  carrier_lateness: Int,
+  given: Ride,
+) -> List<Size> {
+  order = improved(round, in_number_order(round), longest_run)
+  settled(round, order, longest_run, (trial, best) => {
+    both = Ride { ..trial, door_lateness: carrier_lateness + trial.door_lateness }
+    both.saves_train(best, given) or trial.is_better(best)
+  })
+}
+
 fn train_first(round: Round, first: [Size], longest_run: Size, given: Ride) -> List<Size> {
   settled(round, first, longest_run, (trial, best) => {
     trial.saves_train(best, given) or trial.is_better(best)

@@ -258,10 +258,8 @@ test "sharing refuses an order as improving does, even with no room" {
   expect share(past_the_station(), [0, 1], 3, relief) fails :missing(2)
 }
 
-// Returns the timetable of a rider's improved stops as a round of their own, under their original
-// numbers.
-fn timetable_by_model(rider: model.Rider, longest_run: Size) -> Timetable {
-  order = model.improved(rider.round, model.in_number_order(rider.round), longest_run)
+// Returns the timetable of an order in a rider's own round, under the stops' original numbers.
+fn timetable_for(rider: model.Rider, order: [Size]) -> Timetable {
   var times = timetable_of(rider.round, order)
   for edit visit in times.visits { visit.household = rider.stops[visit.household] }
   for edit stop in times.late_stops { stop.household = rider.stops[stop.household] }
@@ -270,13 +268,17 @@ fn timetable_by_model(rider: model.Rider, longest_run: Size) -> Timetable {
 
 type Morning = alone | both_catch_it | relief_misses_it
 
-// Checks the whole answer against the plain model. The train leaves `tenths` of the way through the
-// given order's ride, since few handovers are allowed for a sample's own.
+// The train leaves `tenths` of the way through the given order's ride, since few handovers are
+// allowed for a sample's own.
 fn check_by_model(sample: Sample, longest_run: Size, room: Size, tenths: Int) -> Morning {
   var (round, given) = sample.make()
   station_arrival = model.ride(round, given).arrivals[given.size]
   round.train_time = u32(min(station_arrival * tenths / 10, u32.max_value()))
-  relief = Relief { start_time: round.train_time / 2, room }
+  check_morning(round, given, longest_run, Relief { start_time: round.train_time / 2, room })
+}
+
+// Checks the whole answer against the plain model.
+fn check_morning(round: Round, given: [Size], longest_run: Size, relief: Relief) -> Morning {
   shared = share(round, given, longest_run, relief)
 
   chosen = model.chosen_handover(round, given, longest_run, relief) else {
@@ -286,8 +288,11 @@ fn check_by_model(sample: Sample, longest_run: Size, room: Size, tenths: Int) ->
     return :alone
   }
 
-  kept = timetable_by_model(chosen.carrier, longest_run)
-  taken = timetable_by_model(chosen.relief, longest_run)
+  own = chosen.carrier.round
+  kept = timetable_for(chosen.carrier, model.improved(own, model.in_number_order(own), longest_run))
+  as_given = model.ride(round, given)
+  fetched = model.relief_order(chosen.relief.round, longest_run, Int(kept.door_lateness), as_given)
+  taken = timetable_for(chosen.relief, fetched)
   missed_lunches = if taken.train_lateness > 0 { taken.visits.size } else { 0 }
   expect shared == SharedRound { carrier: kept, relief: taken, missed_lunches }
   if missed_lunches == 0 { :both_catch_it } else { :relief_misses_it }
@@ -313,4 +318,12 @@ test "every kind of morning agrees with the plain model" {
   }
 
   expect mornings.size == Morning.all.size
+}
+
+// A sample's relief is hardly ever one move from the train, so this varies a round where he is.
+test "sharing agrees with the plain model where the relief only just misses the train" {
+  households = [window(8, 11), window(8, 12), window(9, 17), window(6, u32(each(6..=11)))]
+  round = road([1, 4, 9, 4], households, train_time: u32(each(12..=14)))
+  relief = Relief { start_time: u32(each(2..=4)), room: 3 }
+  _ = check_morning(round, [0, 1, 2, 3], each(1, 3), relief)
 }
