@@ -101,6 +101,8 @@ fn main() -> Result<(), Box<dyn std::error::Error>> {
 ## Sharing a round with a relief
 `share` takes what `improve` does, and before the least saving a `Relief`: the minute at which he sets off, and the most tins that he has room for. It never rewrites your order. It returns the carrier's timetable, the relief's if he's sent, and the number of lunches that miss the train.
 
+**Share the order as it was before improving.** `share` improves it for you, and the order that you pass sets the limits on a handover (step 3 below). One that `improve` has made less late sets tighter limits, which can keep the relief at home while every lunch misses the train. So if you call `improve` first to see whether the train is caught, give it a copy.
+
 **Travel times from the station now matter.** The relief starts there, so `share` reads the matrix's last row, which the other calls never do. If you've been filling that row with zeros, put the real times in it.
 
 ```rust

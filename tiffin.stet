@@ -20,6 +20,8 @@ export const usual_longest_run = 3
 //
 // The order stays as it is unless the new one saves at least `least_saving` minutes at the doors,
 // at the station or in riding, or catches a train that the given one misses.
+//
+// If you may go on to `share` the round, keep a copy of the order as it was, and share that.
 export fn improve(
   round: Round,
   edit order: [Size],
@@ -113,6 +115,10 @@ export fn improve(
 // The relief may spend what the carrier leaves of that total to catch the train himself.
 //
 // If the relief isn't sent, the carrier gets what `improve` gives with the same `least_saving`.
+//
+// Pass the order as it was before improving. The limits on a handover come from the order that's
+// passed, so one that `improve` has made less late sets tighter ones. They can keep the relief at
+// home while every lunch misses the train.
 export fn share(
   round: Round,
   order: [Size],

@@ -243,6 +243,16 @@ test "handovers are compared as they're made, and not as they'd be once improved
   expect Timetable.of(round.from_station(5), [0, 1, 2]).train_lateness == 0
 }
 
+// README.md warns of this.
+test "sharing an order that was just improved can keep the relief at home" {
+  round = road([4, 3, 0], [window(3, 5), window(10, 18), window(7, 9)], train_time: 13)
+  at_once = shared_with(round, start_time: 5)
+  expect at_once.relief is not none and at_once.missed_lunches == 0
+
+  relief = Relief { start_time: 5, room: 3 }
+  expect share(round, stops(alone(round)), 3, relief) == not_sent(round, missed_lunches: 3)
+}
+
 test "the carrier keeps at least one stop, and a round with none has no lunch to miss" {
   round = road([8], [window(0, 30)], train_time: 7)
   expect shared_with(round, start_time: 0) == not_sent(round, missed_lunches: 1)

@@ -111,6 +111,7 @@ fn print_late_morning(order: &[usize]) -> Result<(), Box<dyn Error>> {
     );
 
     let round = round_for(&customers)?;
+    // This improves a copy, since `share` needs the order as it was.
     let alone = improve(&round, &mut order.to_vec(), USUAL_LONGEST_RUN, LEAST_SAVING)?;
     print("With no relief", &customers, &alone);
 
