@@ -65,6 +65,8 @@ The library first goes by the second rule alone, until no move helps. Only if th
 
 It's a local search, so it can stop short of the best order. The tests give it 100 shuffled rounds of 40 tins that could be ridden on time. With the usual `longest_run` of 3, it got 77 wholly on time, and 16 still missed the train. With one of 40, it got 89 wholly on time, and 1 still missed the train. So if a round is left late, try longer runs.
 
+**Pins weaken the search.** A run that's moved past a pinned stop pushes other stops across it the other way, and there's no move that just exchanges two distant stops. Of 300 shuffled test rounds of 30 tins that could be on time, 0 missed the train with no pins, and 49 did with about a fifth of the stops pinned. On another 300, measured by hand, it was 0 and 24. So pin only the stops that must keep their places.
+
 The time grows by at least the cube of the number of stops. With runs of 3, a round of 40 takes under 10 ms, 200 take a second or two, and 600 up to a minute and a half. With runs as long as the round, 40 take about 20 ms and 200 half a minute. To be able to stop a call by `stet::Limits::time`, build the crate with `--cancelable`.
 
 ## Leaving a round alone
@@ -146,7 +148,9 @@ fn main() -> Result<(), Box<dyn std::error::Error>> {
 
 If the relief is sent, the least saving changes nothing. If he isn't, the carrier gets what `improve` gives with the same least saving.
 
-The tests give it 200 rounds of 30 tins with one kitchen 15 minutes behind. With no relief, 2280 lunches miss the train, and with one who has room for six tins, 23 do. With runs of 3, a call takes little longer than `improve`: room for all of 600 stops added about 6 seconds.
+The tests give it 200 rounds of 30 tins with one kitchen 15 minutes behind. With no relief, 2280 lunches miss the train, and with one who has room for six tins, 23 do.
+
+**Sharing can take several times as long as improving.** If the improved order misses the train, `share` tries every stretch that the relief has room for, and then improves both riders' stops. On 400 stops with room for them all, it has taken 1.1 seconds where `improve` took 0.3. On 600, it added up to 7 seconds.
 
 ## What's proved
 Here, a move *saves the train* if it catches it with the doors no later in total than in the order you gave. The *doors-first order* is the one that the library finds by the second rule alone, under "How it chooses".

@@ -28,6 +28,11 @@ struct Sample {
 /// Makes a round on a grid of streets where riding west takes longer. It can be ridden on time:
 /// the windows are laid along a route that always takes the nearest door.
 fn solvable_round(seed: u64, stops: usize, window: u32) -> Sample {
+    solvable_round_with_pins(seed, stops, window, 1)
+}
+
+/// The same, where about `pins_in_20` of every 20 stops are pinned.
+fn solvable_round_with_pins(seed: u64, stops: usize, window: u32, pins_in_20: usize) -> Sample {
     let mut random = Random(seed);
     let side = (stops as f64).sqrt() as usize + 1;
     let places: Vec<_> = (0..stops + 2)
@@ -46,7 +51,7 @@ fn solvable_round(seed: u64, stops: usize, window: u32) -> Sample {
         (here, now) = (next, now + minutes(here, next));
         let ready = now - random.below(window as usize + 1) as u32;
         households[next] = Household::with_defaults(ready, ready + window);
-        households[next].is_pinned = random.below(20) == 0;
+        households[next].is_pinned = random.below(20) < pins_in_20;
         order.push(next);
     }
 
@@ -202,6 +207,21 @@ fn as_many_shuffled_rounds_end_up_on_time_as_the_readme_says() {
             "of {longest_run}, it got {on_time} wholly on time, and {missed} still missed the train"
         ));
     }
+}
+
+#[test]
+fn pins_cost_as_many_trains_as_the_readme_says() {
+    let missed = [0, 4].map(|pins_in_20| {
+        let samples = (0..300).map(|seed| solvable_round_with_pins(seed, 30, 5, pins_in_20));
+        samples
+            .filter(|each| improve_and_check(&each.round, &each.shuffled, USUAL_LONGEST_RUN).1 > 0)
+            .count()
+    });
+    assert_eq!(missed, [0, 49]);
+    let [free, pinned] = missed;
+    assert_readme_says(&format!(
+        "{free} missed the train with no pins, and {pinned} did with about a fifth of the stops"
+    ));
 }
 
 /// This also shows that each of the shuffled rounds above could be ridden on time.
