@@ -67,10 +67,10 @@ It's a local search, so it can stop short of the best order. The tests give it 1
 
 **Pins weaken the search.** A run that's moved past a pinned stop pushes other stops across it the other way, and there's no move that just exchanges two distant stops. Of 300 shuffled test rounds of 30 tins that could be on time, 0 missed the train with no pins, and 49 did with about a fifth of the stops pinned. On another 300, measured by hand, it was 0 and 24. So pin only the stops that must keep their places.
 
-The time grows by at least the cube of the number of stops. With runs of 3, a round of 40 takes under 10 ms, 200 take a second or two, and 600 up to a minute and a half. With runs as long as the round, 40 take about 20 ms and 200 half a minute. To be able to stop a call by `stet::Limits::time`, build the crate with `--cancelable`.
+The time grows by at least the cube of the number of stops. With runs of 3, a round of 40 takes under 10 ms, 200 take a second or two, and 600 up to a minute and a half. With runs as long as the round, 40 take about 20 ms and 200 half a minute. If the search ends by missing the train, looking for one move from your order can add a quarter to a half. To be able to stop a call by `stet::Limits::time`, build the crate with `--cancelable`.
 
 ## Leaving a round alone
-Carriers ride from memory, so the last argument of `improve` and `share` is a *least saving*, in whole minutes. The improved order is compared with yours as a whole, and is *worth learning* if it saves at least that much in any one of three things: the total lateness at the doors, the arrival at the station, or the riding. They aren't added together, and a loss in one doesn't count against another.
+Carriers ride from memory, so the last argument of `improve` and `share` is a *least saving*, in whole minutes. The improved order is compared with yours as a whole, and is *worth learning* if it catches a train that yours misses, or if it saves at least that much in any one of three things: the total lateness at the doors, the arrival at the station, or the riding. They aren't added together, and a loss in one doesn't count against another.
 
 If it isn't worth learning, your order stays as it is, and you get its timetable, late stops and all. With 0 you always get the improved order. A negative least saving is refused.
 
@@ -98,7 +98,7 @@ fn main() -> Result<(), Box<dyn std::error::Error>> {
 }
 ```
 
-**The train is the exception.** An improved order that catches a train which yours misses is always worth learning, however little it saves. So a least saving never changes how many lunches miss the train.
+**A least saving never changes how many lunches miss the train,** since an order that catches it where yours doesn't is worth learning however little it saves.
 
 ## Sharing a round with a relief
 `share` takes what `improve` does, and before the least saving a `Relief`: the minute at which he sets off, and the most tins that he has room for. It never rewrites your order. It returns the carrier's timetable, the relief's if he's sent, and the number of lunches that miss the train.
@@ -197,6 +197,7 @@ The claims are in tiffin.stet. The terms that they use are in src/rules.stet and
 - That a call which is stopped by `stet::Limits::memory` leaves the order alone too.
 - The examples above, which are run as they're written here, and what the planner prints.
 - That the doors-first order is the very one that earlier versions returned, before they put the train first. The tests compare it with a plain model of that search.
+- Which order catches the train, where several could. That includes going back to your order only as a last resort, taking the first move that's found, and the order that step 6 ends with. The tests compare these with a plain model too.
 - That improving one rider's stops gives the same order as numbering them afresh and passing them to `improve` would. The tests compare it with a plain model that does so.
 - The counts of test rounds that end on time or miss the train, and of lunches that miss it, which have to be exactly those above.
 - The wording of a refusal, and which fault it names if there are several.

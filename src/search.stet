@@ -51,7 +51,7 @@ type Search {
   claim every method { @continues(old self) }
 
 // Returns an order that no move improves, where the train is worth the given order's total
-// lateness at the doors.
+// lateness at the doors. It catches any train that one move from `given` would, within that total.
 pub fn improved(round: Round, given: [Size], longest_run: RunLength) -> List<Size> {
   proved require round.fits(given)
 
