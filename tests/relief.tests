@@ -228,7 +228,7 @@ test "once the relief catches the train, his order goes on improving" {
   expect (relief.door_lateness, relief.train_lateness) == (5, 0)
 }
 
-// This is the end of rule 13 in NOTES.md.
+// This is the end of rule 10 in NOTES.md.
 test "handovers are compared as they're made, and not as they'd be once improved" {
   households = [window(2, 6), window(4, 6), window(9, 13), window(4, 8)]
   round = road([7, 5, 5, 0], households, train_time: 10)

@@ -82,7 +82,7 @@ test "missing the train by less is a saving like any other" {
   expect improved(round, 5).train_lateness == 6
 }
 
-// This and the next are rule 8 in NOTES.md.
+// This and the next are rule 7 in NOTES.md.
 test "an order isn't kept if it misses a train that one move would catch" {
   round = road([3, 1, 8], [window(0, 20); 3], train_time: each(10, 13))
   expect_order(round, each(5, 1000), [1, 0, 2])

@@ -113,7 +113,7 @@ test "an order that caught the train with the doors first is the one that's stil
   expect improved(round, [0, 1, 2, 3]).0 == [1, 3, 2, 0]
 }
 
-// This is rule 8 in NOTES.md.
+// This is rule 7 in NOTES.md.
 test "the move that would catch the train is looked for from the given order too" {
   households = [window(8, 11), window(1, 5), window(5, 7), window(10, 14)]
   round = on_a_road([5, 5, 1, 2, 0, 6], households, train_time: 15)
