@@ -83,6 +83,28 @@ test "a pinned stop stays with the carrier, and comes one place sooner" {
   expect carrier.late_stops == [late(2, 5)] and relief.late_stops.is_empty()
 }
 
+fn setting_off_at_ten() -> Round {
+  Round { ..road([3, 10], [window(0, 30), window(0, 8)], train_time: 16), start_time: 10 }
+}
+
+test "the relief may set off before the carrier" {
+  shared = shared_with(setting_off_at_ten(), start_time: 2)
+  (carrier, relief) = riders(shared)
+  expect stops(carrier) == [0] and arrivals(carrier) == [13, 16]
+  expect stops(relief) == [1] and arrivals(relief) == [6, 10]
+  expect carrier.late_stops.is_empty() and relief.late_stops.is_empty()
+  expect shared.missed_lunches == 0
+}
+
+test "the relief isn't sent if every stop is pinned" {
+  var round = setting_off_at_ten()
+  for edit door in round.households { door.is_pinned = true }
+  shared = shared_with(round, start_time: 2)
+  expect shared.relief is none and stops(shared.carrier) == [0, 1]
+  expect shared.carrier.late_stops == [late(1, 12)]
+  expect (shared.missed_lunches, shared.carrier.train_lateness) == (2, 8)
+}
+
 test "a stretch passes over a pinned stop" {
   var round = road([8, 3, 7], [window(0, 20); 3], train_time: 7)
   round.households[1].is_pinned = true

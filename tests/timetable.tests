@@ -70,6 +70,16 @@ test "leeway is limited by later doors and the train, and a wait adds to it" {
   expect hurried.visits.map(visit => visit.leeway) == [4, 4, 0]
 }
 
+test "once the train is missed, only a wait gives leeway" {
+  round = on_a_road([2, 4, 0, 6], [window(5, 20), window(0, 20)], train_time: 6)
+  times = timetable_of(round, [0, 1])
+  expect times.visits.map(visit => visit.arrival) == [2, 7]
+  expect times.visits.map(visit => visit.wait) == [3, 0]
+  expect times.visits.map(visit => visit.slack) == [18, 13]
+  expect times.visits.map(visit => visit.leeway) == [3, 0]
+  expect times.train_lateness == 3
+}
+
 test "a delay of the leeway costs nothing, and a minute more does" (sample: Sample) {
   (round, order) = sample.make()
   for at, visit in timetable_of(round, order).visits {

@@ -177,6 +177,38 @@ test "after the move from the given order, the order goes on improving" {
   expect times.late_stops.is_empty() and times.station_arrival == 16
 }
 
+test "a move from the given order may pass a pinned stop" {
+  households = [window(5, 6), window(8, 16), window(4, 5), window(6, 14), window(7, 9)]
+  var round = on_a_road([0, 3, 5, 3, 1, 0, 6], households, train_time: 13)
+  round.households[3].is_pinned = true
+  expect model.doors_first(round, [0, 1, 2, 3, 4], 3) == [2, 4, 0, 3, 1]
+  expect lateness(round, [2, 4, 0, 3, 1]).1 == 3
+
+  (order, times) = improved(round, [0, 1, 2, 3, 4], least_saving: each(0, 20))
+  expect order == [0, 4, 1, 3, 2]
+  expect times.visits.map(visit => visit.arrival) == [0, 6, 9, 9, 11]
+  expect times.late_stops == [LateStop { household: 2, minutes: 6 }]
+  expect times.station_arrival == 12
+}
+
+test "going back to the given order is a last resort" {
+  households = [window(1, 2), window(0, 4), window(2, 6), window(6, 8)]
+  round = on_a_road([3, 2, 5, 1, 0, 6], households, train_time: 12)
+  expect model.doors_first(round, [0, 1, 2, 3], 3) == [1, 0, 2, 3]
+  expect lateness(round, [1, 0, 2, 3]).1 == 2
+
+  (order, times) = improved(round, [0, 1, 2, 3])
+  expect order == [1, 0, 3, 2]
+  expect times.visits.map(visit => visit.arrival) == [2, 3, 5, 10]
+  expect times.late_stops.map(stop => (stop.household, stop.minutes)) == [(0, 1), (2, 4)]
+  expect times.station_arrival == 11
+
+  // One move from the given order would have been just as good.
+  expect model.caught_by_one_move(round, [0, 1, 2, 3], 3) == [0, 1, 3, 2]
+  (ridden, other) = (model.ride(round, order), model.ride(round, [0, 1, 3, 2]))
+  expect not ridden.is_better(other) and not other.is_better(ridden)
+}
+
 // A sample's own train is seldom one move away, so this has it leave just too soon for the order
 // that puts the doors first.
 fn near_miss(sample: Sample, longest_run: Size, minutes: Int) -> (Round, List<Size>) {

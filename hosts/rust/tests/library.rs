@@ -205,6 +205,24 @@ fn a_backward_window_is_rejected() {
 }
 
 #[test]
+fn the_largest_number_that_fits_is_refused_as_an_unknown_household() {
+    let marks: [u32; 4] = [2, 4, 0, 6];
+    let round = Round {
+        households: vec![window(5, 20), window(0, 20)],
+        travel: marks.map(|from| marks.map(|to| from.abs_diff(to))).concat(),
+        start_time: 0,
+        train_time: 6,
+    };
+    for error in refusals(&round, &[0, 1 << 56]) {
+        assert!(
+            matches!(&error, stet::Error::Failed(fault) if *fault == BadOrder::Unknown(1 << 56)),
+            "{error}"
+        );
+        assert_eq!(error.to_string(), "there is no household 72057594037927936");
+    }
+}
+
+#[test]
 fn a_number_too_large_for_any_round_is_rejected() {
     for household in [(1 << 56) + 1, usize::MAX] {
         for error in refusals(&one_way_loop(), &[0, household]) {
