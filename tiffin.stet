@@ -47,7 +47,7 @@ export fn improve(
 
   // Unless it's to catch a train that he would miss, a carrier learns nothing new for less than the
   // least saving. Nobody is denied an order that saves that much.
-  claim if order != old order and not rules.saves_train(round, order, old order) {
+  claim if order != old order and not rules.catches_missed_train(round, order, old order) {
     rules.best_saving(round, order, old order) >= least_saving
   }
 
@@ -81,7 +81,7 @@ export fn improve(
   }
 
   // Carriers learn their rounds by heart, so the order that gives up nothing at the doors is passed
-  // over only to catch the train. This avoids `saves_train`, which `is_better` also goes by.
+  // over only to catch the train. This avoids `catches_missed_train`, which `is_better` goes by.
   claim if succeeds and (least_saving == 0 or order != old order) {
     doors_first = search.descend(round, old order, longest_run, door_limit: 0).0
     order == doors_first
@@ -234,8 +234,12 @@ export fn share(
       stretch.is_best(round, today, order, relief)
         and rules.carrier_stops(result)
           == search.improved(round, stretch.kept(round, today), longest_run)
-        and rules.relief_stops(result)
-          == search.improved_within(from_station, stretch.taken(round, today), longest_run, left)
+        and rules.relief_stops(result) == search.improved_for_relief(
+          from_station,
+          stretch.taken(round, today),
+          longest_run,
+          left,
+        )
     }
   }
 
@@ -259,7 +263,7 @@ export fn share(
 
   // The relief's train is worth whatever the carrier leaves of the given total at the doors.
   left = Outcome.of(round, order).door_lateness - Outcome.of(round, kept).door_lateness
-  taken = search.improved_within(relief_round, chosen.taken, longest_run, door_limit: left)
+  taken = search.improved_for_relief(relief_round, chosen.taken, longest_run, door_limit: left)
   shared = SharedRound.of(Timetable.of(round, kept), Timetable.of(relief_round, taken))
 
   // Improving only reorders a rider's stops and makes him no later, so the handover's rules hold.

@@ -35,20 +35,26 @@ pub fn Outcome.after(round: Round, last: Progress) -> Outcome {
   }
 }
 
-// True if this catches a train that `other` misses.
-pub fn Outcome.saves_train(self, other: Outcome) -> Bool {
+// True if this catches a train that `other` misses, whatever that costs at the doors.
+pub fn Outcome.catches_missed_train(self, other: Outcome) -> Bool {
   @train_lateness == 0 and other.train_lateness > 0
 }
 
 // Missing the train makes every lunch late, so catching it is worth a total of up to `door_limit`
-// at the doors. Otherwise the doors come first, but never at the cost of more lateness for the
-// train.
-pub fn Outcome.beats(self, other: Outcome, door_limit: i128) -> Bool {
-  if @saves_train(other) and @door_lateness <= door_limit { return true }
+// at the doors.
+pub fn Outcome.saves_train(self, other: Outcome, door_limit: i128) -> Bool {
+  @catches_missed_train(other) and @door_lateness <= door_limit
+}
 
+// The doors come first here, but never at the cost of more lateness for the train.
+pub fn Outcome.beats_doors_first(self, other: Outcome) -> Bool {
   @train_lateness <= other.train_lateness
     and (@door_lateness, @station_arrival, @riding)
       < (other.door_lateness, other.station_arrival, other.riding)
+}
+
+pub fn Outcome.beats(self, other: Outcome, door_limit: i128) -> Bool {
+  @saves_train(other, door_limit) or @beats_doors_first(other)
 }
 
 // No order that's later than this at the doors beats this one.
@@ -57,7 +63,7 @@ pub fn Outcome.most_lateness_to_beat(self, door_limit: i128) -> i128 {
 }
 
 // True if this saves at least `minutes` on `other` in any one thing, whatever it loses in the rest.
-pub fn Outcome.saves(self, minutes: Int, other: Outcome) -> Bool {
+pub fn Outcome.has_saving_of(self, minutes: Int, other: Outcome) -> Bool {
   other.door_lateness - @door_lateness >= minutes
     or other.station_arrival - @station_arrival >= minutes
     or other.riding - @riding >= minutes

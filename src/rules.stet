@@ -139,8 +139,14 @@ pub spec fn catches_train(round: Round, order: [Size]) -> Bool {
   arrival(round, order, order.size) <= round.train_time
 }
 
-pub spec fn saves_train(round: Round, order: [Size], other: [Size]) -> Bool {
+// True if `order` catches a train that `other` misses, whatever that costs at the doors.
+pub spec fn catches_missed_train(round: Round, order: [Size], other: [Size]) -> Bool {
   catches_train(round, order) and not catches_train(round, other)
+}
+
+// To *save* a missed train is to catch it with a total of `door_limit` or less at the doors.
+pub spec fn saves_train(round: Round, order: [Size], other: [Size], door_limit: Int) -> Bool {
+  catches_missed_train(round, order, other) and door_lateness(round, order) <= door_limit
 }
 
 // What the search goes by, most important first.
@@ -148,12 +154,15 @@ pub spec fn merits(round: Round, order: [Size]) -> (Int, Int, Int) {
   (door_lateness(round, order), arrival(round, order, order.size), riding(round, order))
 }
 
-// `door_limit` is the total lateness at the doors that catching the train is worth.
-pub spec fn is_better(round: Round, order: [Size], other: [Size], door_limit: Int) -> Bool {
-  if saves_train(round, order, other) and door_lateness(round, order) <= door_limit { return true }
-
+// The doors come first here, but never at the cost of more lateness for the train.
+pub spec fn is_better_doors_first(round: Round, order: [Size], other: [Size]) -> Bool {
   train_lateness(round, order) <= train_lateness(round, other)
     and merits(round, order) < merits(round, other)
+}
+
+// `door_limit` is the total lateness at the doors that catching the train is worth.
+pub spec fn is_better(round: Round, order: [Size], other: [Size], door_limit: Int) -> Bool {
+  saves_train(round, order, other, door_limit) or is_better_doors_first(round, order, other)
 }
 
 // The positions of the stops that aren't pinned. A move counts in these.
@@ -240,6 +249,6 @@ pub spec fn best_saving(round: Round, order: [Size], given: [Size]) -> Int {
 
 // The order that improving gives, where `improved` is the one that the search ends with.
 pub spec fn to_ride(round: Round, given: [Size], improved: [Size], least_saving: Int) -> [Size] {
-  if saves_train(round, improved, given) { return improved }
+  if catches_missed_train(round, improved, given) { return improved }
   if best_saving(round, improved, given) >= least_saving { improved } else { given }
 }

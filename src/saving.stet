@@ -20,6 +20,7 @@ pub fn order_to_ride(
 
   before = Outcome.of(round, given)
   after = Outcome.of(round, improved)
-  is_worth_learning = after.saves_train(before) or after.saves(least_saving, before)
+  is_worth_learning =
+    after.catches_missed_train(before) or after.has_saving_of(least_saving, before)
   if is_worth_learning { copy improved } else { copy given }
 }

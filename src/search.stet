@@ -10,8 +10,9 @@ import ./train
 // The most stops that one move may reverse or relocate.
 pub type RunLength = Int where it >= 1
 
-// What every step of the search keeps true of the order that it was given.
-pub spec fn is_improved(round: Round, given: [Size], order: [Size], door_limit: Int) -> Bool {
+// True if `order` is `given`, or a better order of the same stops with the pinned ones in place.
+// Every step of the search keeps this true.
+pub spec fn is_same_or_better(round: Round, given: [Size], order: [Size], door_limit: Int) -> Bool {
   is_permutation(order, given)
     and round.fits(order)
     and rules.keeps_pins(round, given, order)
@@ -27,7 +28,7 @@ spec fn changes_only_for_train(
 ) -> Bool {
   not rules.is_settled(round, given, longest_run, door_limit: 0)
     or order == given
-    or rules.saves_train(round, order, given)
+    or rules.catches_missed_train(round, order, given)
 }
 
 // `order` is the best that has been found so far.
@@ -56,14 +57,14 @@ pub fn improved(round: Round, given: [Size], longest_run: RunLength) -> List<Siz
   proved require round.fits(given)
 
   spec door_limit = rules.door_lateness(round, given)
-  claim is_improved(round, given, result, door_limit)
+  claim is_same_or_better(round, given, result, door_limit)
   claim rules.is_settled(round, result, longest_run, door_limit)
   claim if rules.one_move_saves_train(round, given, longest_run) {
     rules.catches_train(round, result)
   }
 
   spec doors_first = descend(round, given, longest_run, door_limit: 0).0
-  claim result == doors_first or rules.saves_train(round, result, doors_first)
+  claim result == doors_first or rules.catches_missed_train(round, result, doors_first)
 
   // Carriers learn their rounds by heart, and trading for the train any sooner would change orders
   // that catch it anyway. So the first descent gives up nothing at the doors.
@@ -79,20 +80,21 @@ pub fn improved(round: Round, given: [Size], longest_run: RunLength) -> List<Siz
   descend(round, caught, longest_run, door_limit: given_lateness).0
 }
 
-// Returns what `improved` does, unless that misses a train which one move from it would catch with
-// a total of up to `door_limit` at the doors. Then it makes that move, and goes on improving.
-pub fn improved_within(
+// The relief may spend more at the doors than the order that he's handed does. So this returns what
+// `improved` does, unless one move from that would save the train within `door_limit`. Then it
+// makes that move, and goes on improving.
+pub fn improved_for_relief(
   round: Round,
   given: [Size],
   longest_run: RunLength,
   door_limit: i128,
 ) -> List<Size> {
   proved require round.fits(given), door_limit >= rules.door_lateness(round, given)
-  claim is_improved(round, given, result, door_limit)
+  claim is_same_or_better(round, given, result, door_limit)
   claim rules.is_settled(round, result, longest_run, door_limit)
 
   spec usual = improved(round, given, longest_run)
-  claim result == usual or rules.saves_train(round, result, usual)
+  claim result == usual or rules.catches_missed_train(round, result, usual)
 
   order = improved(round, given, longest_run)
   if Outcome.of(round, order).train_lateness == 0 { return order }
@@ -107,7 +109,7 @@ pub fn descend(
   door_limit: i128,
 ) -> (List<Size>, Outcome) {
   proved require round.fits(given)
-  claim is_improved(round, given, result.0, door_limit), result.1.is_true_of(round, result.0)
+  claim is_same_or_better(round, given, result.0, door_limit), result.1.is_true_of(round, result.0)
   claim rules.is_settled(round, result.0, longest_run, door_limit)
   claim changes_only_for_train(round, given, result.0, longest_run)
 
@@ -120,7 +122,7 @@ pub fn descend(
     invariant identical(search.round, round),
       search.door_limit == door_limit,
       search.slots == rules.slots_of(round, given),
-      is_improved(round, given, search.order, door_limit),
+      is_same_or_better(round, given, search.order, door_limit),
       changes_only_for_train(round, given, search.order, longest_run)
     decreases (
       search.outcome.train_lateness,
@@ -182,7 +184,7 @@ spec fn Search.continues(self, earlier: Search) -> Bool {
   identical(@round, earlier.round)
     and @door_limit == earlier.door_limit
     and @slots == earlier.slots
-    and is_improved(@round, earlier.order, @order, @door_limit)
+    and is_same_or_better(@round, earlier.order, @order, @door_limit)
 }
 
 fn Search.make_if_better(edit self, move: Move) {
@@ -190,7 +192,7 @@ fn Search.make_if_better(edit self, move: Move) {
   claim rules.is_better(@round, @order, old @order, @door_limit)
     == helps(@round, old @order, @slots, move.meaning(), @door_limit)
   claim @order == old @order
-    or rules.saves_train(@round, @order, old @order)
+    or rules.catches_missed_train(@round, @order, old @order)
     or helps(@round, old @order, @slots, move.meaning(), 0)
 
   if not @would_help(move) { return }

@@ -14,7 +14,7 @@ pub fn caught_by_one_move(round: Round, order: [Size], longest_run: RunLength) -
   claim (result is not none) == rules.one_move_saves_train(round, order, longest_run)
   claim if result is some(moved) {
     rules.catches_train(round, moved)
-      and search.is_improved(round, order, moved, rules.door_lateness(round, order))
+      and search.is_same_or_better(round, order, moved, rules.door_lateness(round, order))
   }
 
   trail = trail_of(round, order)
@@ -41,11 +41,8 @@ pub fn caught_by_one_move(round: Round, order: [Size], longest_run: RunLength) -
   none
 }
 
-// True if the move catches the train, with the doors no later in total than before it.
-spec fn saves(round: Round, order: [Size], slots: [Int], move: rules.Move) -> Bool {
-  moved = move.applied(order, slots)
-  rules.catches_train(round, moved)
-    and rules.door_lateness(round, moved) <= rules.door_lateness(round, order)
+spec fn move_saves_train(round: Round, order: [Size], slots: [Int], move: rules.Move) -> Bool {
+  rules.saves_train(round, move.applied(order, slots), order, rules.door_lateness(round, order))
 }
 
 // True if no move whose (from, size, to, direction) comes before `next` saves the train.
@@ -60,7 +57,7 @@ spec fn none_saves_before(
     if move.fits(slots.size)
         and move.size <= longest_run
         and (move.from, move.size, move.to, Int(move.is_reversed)) < next {
-      not saves(round, order, slots, move)
+      not move_saves_train(round, order, slots, move)
     }
   }
 }
@@ -77,7 +74,7 @@ fn would_save_train(
   proved require round.fits(order), not rules.catches_train(round, order)
   proved require rules.are_slots_in(slots, order.size), move.meaning().fits(slots.size)
   proved require is_trail_of(trail, round, order)
-  claim result == saves(round, order, slots, move.meaning())
+  claim result == move_saves_train(round, order, slots, move.meaning())
 
   spec moved = move.meaning().applied(order, slots)
   proof move.meaning().describe(order, slots)
