@@ -83,7 +83,7 @@ export fn improve(
   // Carriers learn their rounds by heart, so the order that gives up nothing at the doors is passed
   // over only to catch the train. This avoids `catches_missed_train`, which `is_better` goes by.
   claim if succeeds and (least_saving == 0 or order != old order) {
-    doors_first = search.descend(round, old order, longest_run, door_limit: 0).0
+    doors_first = search.doors_first(round, old order, longest_run).order
     order == doors_first
       or (rules.catches_train(round, order) and not rules.catches_train(round, doors_first))
   }

@@ -102,41 +102,6 @@ pub proof fn same_slots(round: Round, a: [Size], b: [Size]) {
   )
 }
 
-// `is_settled`, for just the moves whose (from, size, to) comes before `next`.
-pub spec fn none_helps_before(
-  round: Round,
-  order: [Size],
-  slots: [Int],
-  longest_run: Int,
-  door_limit: Int,
-  next: (Int, Int, Int),
-) -> Bool {
-  every move: Move {
-    if move.fits(slots.size)
-        and move.size <= longest_run
-        and (move.from, move.size, move.to) < next {
-      not helps(round, order, slots, move, door_limit)
-    }
-  }
-}
-
-pub proof fn rule_out(
-  round: Round,
-  order: [Size],
-  slots: [Int],
-  longest_run: Int,
-  door_limit: Int,
-  from: Int,
-  size: Int,
-  to: Int,
-) {
-  claim if none_helps_before(round, order, slots, longest_run, door_limit, (from, size, to))
-      and not helps(round, order, slots, Move { from, size, to, is_reversed: false }, door_limit)
-      and not helps(round, order, slots, Move { from, size, to, is_reversed: true }, door_limit) {
-    none_helps_before(round, order, slots, longest_run, door_limit, (from, size, to + 1))
-  }
-}
-
 // However each rider reorders his own stops, the two of them collect every tin once.
 pub proof fn Stretch.shares_out(
   self,

@@ -53,15 +53,6 @@ pub fn Outcome.beats_doors_first(self, other: Outcome) -> Bool {
       < (other.door_lateness, other.station_arrival, other.riding)
 }
 
-pub fn Outcome.beats(self, other: Outcome, door_limit: i128) -> Bool {
-  @saves_train(other, door_limit) or @beats_doors_first(other)
-}
-
-// No order that's later than this at the doors beats this one.
-pub fn Outcome.most_lateness_to_beat(self, door_limit: i128) -> i128 {
-  if @train_lateness > 0 { max(@door_lateness, door_limit) } else { @door_lateness }
-}
-
 // True if this saves at least `minutes` on `other` in any one thing, whatever it loses in the rest.
 pub fn Outcome.has_saving_of(self, minutes: Int, other: Outcome) -> Bool {
   other.door_lateness - @door_lateness >= minutes

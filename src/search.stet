@@ -1,10 +1,13 @@
 // Tries every move in turn and keeps those that help, until none does.
 
+part search_proofs
+
+import ./aim { Aim }
 import ./moves { Move, slots_of }
 import ./outcome { Outcome }
 import ./progress { Progress, is_trail_of, trail_of }
 import ./round { Round }
-import ./rules { are_slots_in, helps }
+import ./rules { are_slots_in }
 import ./train
 
 // The most stops that one move may reverse or relocate.
@@ -19,36 +22,23 @@ pub spec fn is_same_or_better(round: Round, given: [Size], order: [Size], door_l
     and (order == given or rules.is_better(round, order, given, door_limit))
 }
 
-// An order that's settled with the doors first is changed only if that catches the train.
-spec fn changes_only_for_train(
-  round: Round,
-  given: [Size],
-  order: [Size],
-  longest_run: Int,
-) -> Bool {
-  not rules.is_settled(round, given, longest_run, door_limit: 0)
-    or order == given
-    or rules.catches_missed_train(round, order, given)
-}
-
 // `order` is the best that has been found so far.
-type Search {
+pub type Search {
   round: read Round,
   // The total lateness at the doors that catching the train is worth.
   door_limit: i128,
   slots: List<Size>,
-  order: List<Size>,
+  pub readonly order: List<Size>,
   trail: List<Progress>,
   outcome: Outcome,
-  // Every move is checked against this, so it's worked out just once for each order.
-  most_lateness: i128,
 }
-  claim @round.fits(@order), are_slots_in(@slots, @order.size)
+  claim @round.fits(@order),
+    @slots == rules.slots_of(@round, @order),
+    are_slots_in(@slots, @order.size)
   claim every at, household in @order {
     @slots.has(at) == not @round.households[household].is_pinned
   }
   claim is_trail_of(@trail, @round, @order), @outcome.is_true_of(@round, @order)
-  claim @most_lateness == @outcome.most_lateness_to_beat(@door_limit)
   claim every method { @continues(old self) }
 
 // Returns an order that no move improves, where the train is worth the given order's total
@@ -63,21 +53,22 @@ pub fn improved(round: Round, given: [Size], longest_run: RunLength) -> List<Siz
     rules.catches_train(round, result)
   }
 
-  spec doors_first = descend(round, given, longest_run, door_limit: 0).0
-  claim result == doors_first or rules.catches_missed_train(round, result, doors_first)
+  spec by_doors = doors_first(round, given, longest_run).order
+  claim result == by_doors or rules.catches_missed_train(round, result, by_doors)
 
   // Carriers learn their rounds by heart, and trading for the train any sooner would change orders
-  // that catch it anyway. So the first descent gives up nothing at the doors.
-  (order, outcome) = descend(round, given, longest_run, door_limit: 0)
-  if outcome.train_lateness == 0 { return order }
+  // that catch it anyway. So the search begins with the doors first.
+  var search = doors_first(round, given, longest_run)
+  if search.catches_train() { return search.order }
 
-  given_lateness = trail_of(round, given)[given.size].lateness
-  (traded, traded_outcome) = descend(round, order, longest_run, door_limit: given_lateness)
-  if traded_outcome.train_lateness == 0 { return traded }
+  search.settle(longest_run, :train_first)
+  if search.catches_train() { return search.order }
 
   // Improving may have led away from a train that was one move off.
-  caught = train.caught_by_one_move(round, given, longest_run) else return traded
-  descend(round, caught, longest_run, door_limit: given_lateness).0
+  caught = train.caught_by_one_move(round, given, longest_run) else return search.order
+  var retry = Search { ..Search.new(round, caught), door_limit: search.door_limit }
+  retry.settle(longest_run, :train_first)
+  retry.order
 }
 
 // The relief may spend more at the doors than the order that he's handed does. So this returns what
@@ -98,125 +89,106 @@ pub fn improved_for_relief(
 
   order = improved(round, given, longest_run)
   if Outcome.of(round, order).train_lateness == 0 { return order }
-  descend(round, order, longest_run, door_limit).0
+
+  var search = Search { ..Search.new(round, order), door_limit }
+  search.settle(longest_run, :train_first)
+  search.order
 }
 
-// Returns an order that no move improves, and its outcome.
-pub fn descend(
-  round: Round,
-  given: [Size],
-  longest_run: RunLength,
-  door_limit: i128,
-) -> (List<Size>, Outcome) {
+// Improves `given` for as long as a move helps without giving up anything at the doors.
+pub fn doors_first(round: Round, given: [Size], longest_run: RunLength) -> Search {
   proved require round.fits(given)
-  claim is_same_or_better(round, given, result.0, door_limit), result.1.is_true_of(round, result.0)
-  claim rules.is_settled(round, result.0, longest_run, door_limit)
-  claim changes_only_for_train(round, given, result.0, longest_run)
+  claim result.began_with(round, given), result.is_settled(longest_run, :doors_first)
+  claim result.order == given or rules.is_better_doors_first(round, result.order, given)
+
+  var search = Search.new(round, given)
+  search.settle(longest_run, :doors_first)
+  search
+}
+
+// The train is worth the given order's total lateness at the doors.
+fn Search.new(round: Round, given: [Size]) -> Search {
+  proved require round.fits(given)
+  claim result.began_with(round, given), result.order == given
 
   slots = slots_of(round, given)
   trail = trail_of(round, given)
   outcome = Outcome.after(round, trail[given.size])
-  most_lateness = outcome.most_lateness_to_beat(door_limit)
-  var search = Search { round, door_limit, slots, order: given, trail, outcome, most_lateness }
+  Search { round, door_limit: outcome.door_lateness, slots, order: given, trail, outcome }
+}
+
+fn Search.catches_train(self) -> Bool { @outcome.train_lateness == 0 }
+
+// Sweeps until no move helps. This and the functions under it are inline so that each aim gets its
+// own copy of the loops, with no test of the aim left inside them.
+inline fn Search.settle(edit self, longest_run: RunLength, aim: Aim) {
+  claim @is_settled(longest_run, aim), @changed_only_for(aim, old self, longest_run)
+
   loop {
-    invariant identical(search.round, round),
-      search.door_limit == door_limit,
-      search.slots == rules.slots_of(round, given),
-      is_same_or_better(round, given, search.order, door_limit),
-      changes_only_for_train(round, given, search.order, longest_run)
+    invariant @continues(old self), @changed_only_for(aim, old self, longest_run)
     decreases (
-      search.outcome.train_lateness,
-      search.outcome.door_lateness,
-      search.outcome.station_arrival,
-      search.outcome.riding,
+      @outcome.train_lateness,
+      @outcome.door_lateness,
+      @outcome.station_arrival,
+      @outcome.riding,
     )
 
-    before = search.outcome
-    search.sweep(longest_run)
-    proof rules.same_slots(round, given, search.order)
-    if not search.outcome.beats(before, door_limit) { return (search.order, search.outcome) }
+    before = @outcome
+    @sweep(longest_run, aim)
+    if not aim.accepts(@outcome, before, @door_limit) { return }
   }
 }
 
 // Tries each move once.
-fn Search.sweep(edit self, longest_run: RunLength) {
-  proved require @slots == rules.slots_of(@round, @order)
-  claim @has_ruled_out(old self, longest_run, (@slots.size, 0, 0))
-  claim changes_only_for_train(@round, old @order, @order, longest_run)
+inline fn Search.sweep(edit self, longest_run: RunLength, aim: Aim) {
+  claim @has_gained_on(old self, aim) or (old self).is_settled(longest_run, aim)
+  claim @changed_only_for(aim, old self, longest_run)
 
   for from in 0..@slots.size {
     for size in 1..min(longest_run, @slots.size - from) + 1 {
       for to in 0..@slots.size - size + 1 {
-        invariant @continues(old self), @has_ruled_out(old self, longest_run, (from, size, to))
-        invariant changes_only_for_train(@round, old @order, @order, longest_run)
+        invariant @continues(old self), @changed_only_for(aim, old self, longest_run)
+        invariant @has_gained_on(old self, aim)
+          or (old self).none_helps_before((from, size, to), longest_run, aim)
 
-        @make_if_better(Move { from, size, to, is_reversed: false })
-        @make_if_better(Move { from, size, to, is_reversed: true })
-        proof rules.rule_out(
-          old @round,
-          old @order,
-          old @slots,
-          longest_run,
-          @door_limit,
-          from,
-          size,
-          to,
-        )
+        @make_if_it_helps(Move { from, size, to, is_reversed: false }, aim)
+        @make_if_it_helps(Move { from, size, to, is_reversed: true }, aim)
+        proof rule_out(old self, from, size, to, longest_run, aim)
       }
     }
   }
 }
 
-// True if the order has improved since `earlier`, or else none of the moves before `next` helps.
-spec fn Search.has_ruled_out(
-  self,
-  earlier: Search,
-  longest_run: Int,
-  next: (Int, Int, Int),
-) -> Bool {
-  rules.is_better(@round, @order, earlier.order, @door_limit)
-    or rules.none_helps_before(
-      earlier.round, earlier.order, earlier.slots, longest_run, @door_limit, next,
-    )
-}
-
-spec fn Search.continues(self, earlier: Search) -> Bool {
-  identical(@round, earlier.round)
-    and @door_limit == earlier.door_limit
-    and @slots == earlier.slots
-    and is_same_or_better(@round, earlier.order, @order, @door_limit)
-}
-
-fn Search.make_if_better(edit self, move: Move) {
+inline fn Search.make_if_it_helps(edit self, move: Move, aim: Aim) {
   proved require move.meaning().fits(@slots.size)
-  claim rules.is_better(@round, @order, old @order, @door_limit)
-    == helps(@round, old @order, @slots, move.meaning(), @door_limit)
-  claim @order == old @order
-    or rules.catches_missed_train(@round, @order, old @order)
-    or helps(@round, old @order, @slots, move.meaning(), 0)
+  claim @order
+    == if (old self).is_helped_by(move.meaning(), aim) {
+      move.meaning().applied(old @order, @slots)
+    } else {
+      old @order
+    }
 
-  if not @would_help(move) { return }
+  if not @would_help(move, aim) { return }
 
   move.apply(edit @order, @slots)
+  proof rules.same_slots(@round, old @order, @order)
   @trail = trail_of(@round, @order)
   @outcome = Outcome.after(@round, @trail[@order.size])
-  @most_lateness = @outcome.most_lateness_to_beat(@door_limit)
 }
 
 // Rides the round that a move would make, without making it. It starts at the first stop that
 // changes, and gives up as soon as the move is sure not to help.
-fn Search.would_help(self, move: Move) -> Bool {
+inline fn Search.would_help(self, move: Move, aim: Aim) -> Bool {
   proved require move.meaning().fits(@slots.size)
-  claim result == helps(@round, @order, @slots, move.meaning(), @door_limit)
+  claim result == @is_helped_by(move.meaning(), aim)
 
   spec moved = move.meaning().applied(@order, @slots)
   proof move.meaning().describe(@order, @slots)
-  prove helps(@round, @order, @slots, move.meaning(), @door_limit)
-    == rules.is_better(@round, moved, @order, @door_limit)
   prove every at in 0..@slots[move.first()] { moved[at] == @order[at] }
   prove every at in @slots[move.end() - 1] + 1..@order.size { moved[at] == @order[at] }
   proof rules.same_start(@round, moved, @order, @slots[move.first()])
 
+  most_lateness = aim.most_lateness(@outcome, @door_limit)
   var slot = move.first(), progress = @trail[@slots[slot]]
   for at in @slots[move.first()]..@order.size {
     invariant progress.legs == at,
@@ -240,10 +212,10 @@ fn Search.would_help(self, move: Move) -> Bool {
     prove household == moved[at]
     proof rules.lateness_only_grows(@round, moved, at + 1)
     progress = progress.collect(@round, household)
-    if progress.lateness > @most_lateness { return false }
+    if progress.lateness > most_lateness { return false }
   }
 
   outcome = Outcome.after(@round, progress)
   prove outcome.is_true_of(@round, moved)
-  outcome.beats(@outcome, @door_limit)
+  aim.accepts(outcome, @outcome, @door_limit)
 }
