@@ -74,10 +74,3 @@ pub spec fn is_trail_of(trail: [Progress], round: Round, order: [Size]) -> Bool 
   trail.size == order.size + 1
     and every legs, progress in trail { progress.legs == legs and progress.follows(round, order) }
 }
-
-// True if, with the same stops left to make, this can't end in a better round than `other` does.
-pub fn Progress.is_no_better_than(self, other: Progress) -> Bool {
-  @place == other.place
-    and @time >= other.time
-    and (@lateness, @riding) >= (other.lateness, other.riding)
-}

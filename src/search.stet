@@ -8,7 +8,6 @@ import ./outcome { Outcome }
 import ./progress { Progress, is_trail_of, trail_of }
 import ./round { Round }
 import ./rules { are_slots_in }
-import ./train
 
 // The most stops that one move may reverse or relocate.
 pub type RunLength = Int where it >= 1
@@ -59,15 +58,17 @@ pub fn improved(round: Round, given: [Size], longest_run: RunLength) -> List<Siz
   // Carriers learn their rounds by heart, and trading for the train any sooner would change orders
   // that catch it anyway. So the search begins with the doors first.
   var search = doors_first(round, given, longest_run)
+  proof search.explain_settled(longest_run)
   if search.catches_train() { return search.order }
 
   search.settle(longest_run, :train_first)
+  proof search.explain_settled(longest_run)
   if search.catches_train() { return search.order }
 
   // Improving may have led away from a train that was one move off.
-  caught = train.caught_by_one_move(round, given, longest_run) else return search.order
-  var retry = Search { ..Search.new(round, caught), door_limit: search.door_limit }
+  var retry = caught_by_one_move(round, given, longest_run) else return search.order
   retry.settle(longest_run, :train_first)
+  proof retry.explain_settled(longest_run)
   retry.order
 }
 
@@ -91,7 +92,11 @@ pub fn improved_for_relief(
   if Outcome.of(round, order).train_lateness == 0 { return order }
 
   var search = Search { ..Search.new(round, order), door_limit }
+
+  // No move helps with the doors first, so the first that's made has to save the train.
+  prove search.is_settled(longest_run, :doors_first)
   search.settle(longest_run, :train_first)
+  proof search.explain_settled(longest_run)
   search.order
 }
 
@@ -104,6 +109,22 @@ pub fn doors_first(round: Round, given: [Size], longest_run: RunLength) -> Searc
   var search = Search.new(round, given)
   search.settle(longest_run, :doors_first)
   search
+}
+
+// Makes the first move from `given` that saves the train. Returns none if no move would.
+pub fn caught_by_one_move(round: Round, given: [Size], longest_run: RunLength) -> Search? {
+  proved require round.fits(given)
+  claim (result is not none) == rules.one_move_saves_train(round, given, longest_run)
+  claim if result is some(caught) {
+    caught.began_with(round, given) and rules.catches_train(round, caught.order)
+  }
+
+  var search = Search.new(round, given)
+  if search.catches_train() { return none }
+
+  proof search.explain_settled(longest_run)
+  search.sweep(longest_run, :train_only)
+  if search.catches_train() { search } else { none }
 }
 
 // The train is worth the given order's total lateness at the doors.
@@ -151,6 +172,7 @@ inline fn Search.sweep(edit self, longest_run: RunLength, aim: Aim) {
         invariant @has_gained_on(old self, aim)
           or (old self).none_helps_before((from, size, to), longest_run, aim)
 
+        if aim is :train_only and @catches_train() { return }
         @make_if_it_helps(Move { from, size, to, is_reversed: false }, aim)
         @make_if_it_helps(Move { from, size, to, is_reversed: true }, aim)
         proof rule_out(old self, from, size, to, longest_run, aim)
@@ -200,7 +222,7 @@ inline fn Search.would_help(self, move: Move, aim: Aim) -> Bool {
 
     var household = @order[at]
     if slot == move.end() {
-      if progress.is_no_better_than(@trail[at]) {
+      if aim.cannot_catch_up(progress, @trail[at]) {
         proof rules.same_finish(@round, moved, @order, at)
         return false
       }
@@ -213,6 +235,10 @@ inline fn Search.would_help(self, move: Move, aim: Aim) -> Bool {
     proof rules.lateness_only_grows(@round, moved, at + 1)
     progress = progress.collect(@round, household)
     if progress.lateness > most_lateness { return false }
+    if aim is :train_only and progress.time > @round.train_time {
+      proof rules.time_only_grows(@round, moved, at + 1)
+      return false
+    }
   }
 
   outcome = Outcome.after(@round, progress)

@@ -9,7 +9,7 @@ spec fn Search.began_with(self, round: Round, given: [Size]) -> Bool {
     and is_same_or_better(round, given, @order, @door_limit)
 }
 
-// True if this is the same search as `earlier`, no less far along.
+// True if this is the same search as `earlier`, and has lost no ground.
 spec fn Search.continues(self, earlier: Search) -> Bool {
   identical(@round, earlier.round)
     and @door_limit == earlier.door_limit
@@ -51,11 +51,28 @@ spec fn Search.is_settled(self, longest_run: Int, aim: Aim) -> Bool {
   @none_helps_before((@slots.size, 0, 0), longest_run, aim)
 }
 
-// True if the order is as it was, or one that the aim prefers. If it was settled with the doors
-// first, then any change has caught the train.
+// What being settled for each aim comes to, in the terms of the public claims.
+proof fn Search.explain_settled(self, longest_run: Int) {
+  claim if @is_settled(longest_run, :train_first) {
+    rules.is_settled(@round, @order, longest_run, @door_limit)
+  }
+
+  claim if @is_settled(longest_run, :doors_first) and rules.catches_train(@round, @order) {
+    rules.is_settled(@round, @order, longest_run, @door_limit)
+  }
+
+  claim if not rules.catches_train(@round, @order) {
+    @is_settled(longest_run, :train_only)
+      == rules.is_train_out_of_reach(@round, @order, longest_run, @door_limit)
+  }
+}
+
+// True if the order is as it was, or else a move helped and the aim prefers the new order. If it
+// was settled with the doors first, then any change has caught the train.
 spec fn Search.changed_only_for(self, aim: Aim, earlier: Search, longest_run: Int) -> Bool {
   @order == earlier.order
     or (@has_gained_on(earlier, aim)
+      and not earlier.is_settled(longest_run, aim)
       and if earlier.is_settled(longest_run, :doors_first) {
         rules.catches_missed_train(@round, @order, earlier.order)
       })

@@ -4,8 +4,8 @@ import ./model
 import ./samples { Sample, Scale, on_a_road, window }
 import /src/handover { Relief }
 import /src/round { Household, Minutes, Round }
+import /src/search
 import /src/timetable { LateStop, SharedRound, Timetable }
-import /src/train
 import /tiffin { improve, share }
 
 fn improved(
@@ -261,16 +261,20 @@ test "some near misses are caught and some aren't" {
   expect 0 < caught < 100
 }
 
+fn caught_by_one_move(round: Round, given: [Size], longest_run: Size) -> List<Size>? {
+  search.caught_by_one_move(round, given, longest_run)?.order
+}
+
 test "one move saves the train only if it's missed, and the doors end up no later" {
-  expect train.caught_by_one_move(caught_for_two_minutes(), [0, 1, 2], 3) == [0, 2, 1]
-  expect train.caught_by_one_move(caught_for_two_minutes(), [1, 2, 0], 3) is none
-  expect train.caught_by_one_move(three_minutes_for_one(train_time: 18), [0, 1, 2], 3) is none
+  expect caught_by_one_move(caught_for_two_minutes(), [0, 1, 2], 3) == [0, 2, 1]
+  expect caught_by_one_move(caught_for_two_minutes(), [1, 2, 0], 3) is none
+  expect caught_by_one_move(three_minutes_for_one(train_time: 18), [0, 1, 2], 3) is none
 }
 
 test "a move that's longer than the longest run doesn't count" {
   round = on_a_road([3, 2, 1, 0, 6], [window(0, 30); 3], train_time: 6)
-  expect train.caught_by_one_move(round, [0, 1, 2], 1) is none
-  expect train.caught_by_one_move(round, [0, 1, 2], 2) == [2, 1, 0]
+  expect caught_by_one_move(round, [0, 1, 2], 1) is none
+  expect caught_by_one_move(round, [0, 1, 2], 2) == [2, 1, 0]
 }
 
 test "a move that saves the train is found just where the plain model finds one" (
@@ -281,5 +285,5 @@ test "a move that saves the train is found just where the plain model finds one"
   var (round, given) = sample.make()
   station_arrival = model.ride(round, given).arrivals[given.size]
   round.train_time = u32((station_arrival - minutes).clamp(0, u32.max_value()))
-  expect train.caught_by_one_move(round, given, run) == model.caught_by_one_move(round, given, run)
+  expect caught_by_one_move(round, given, run) == model.caught_by_one_move(round, given, run)
 }
