@@ -28,71 +28,59 @@ export fn improve(
   longest_run: RunLength,
   least_saving: LeastSaving = 0,
 ) -> Timetable fails BadOrder {
+  spec door_limit = rules.door_lateness(round, old order)
+  spec improved_order = search.improved(round, old order, longest_run)
+
+  // The call ends. Only a bad order is refused, and it's left as it was.
   claim terminates
   claim succeeds == rules.visits_each_once(round, old order)
-  claim if fails { order == old order }
-  claim if fails fault { rules.has_fault(round, old order, fault) }
+  claim if fails fault {
+    order == old order and rules.has_fault(round, old order, fault)
+  }
+
+  // No tin is lost, no pinned stop moves, and every number in the timetable is exact.
   claim if succeeds { rules.visits_each_once(round, order) }
   claim rules.keeps_pins(round, old order, order)
+  claim if succeeds { rules.is_timetable(round, order, result) }
 
-  // A round that was on time stays on time, and one that was late gets no later.
-  claim if rules.meets_every_window(round, old order) { rules.meets_every_window(round, order) }
-  claim if rules.catches_train(round, old order) { rules.catches_train(round, order) }
-  claim rules.door_lateness(round, order) <= rules.door_lateness(round, old order)
+  // Nothing gets later, and the carrier isn't given a new order for nothing.
+  claim rules.door_lateness(round, order) <= door_limit
   claim rules.train_lateness(round, order) <= rules.train_lateness(round, old order)
-
-  // The carrier isn't given a new order for nothing.
-  spec door_limit = rules.door_lateness(round, old order)
   claim order == old order or rules.is_better(round, order, old order, door_limit)
 
-  // Unless it's to catch a train that he would miss, a carrier learns nothing new for less than the
-  // least saving. Nobody is denied an order that saves that much.
-  claim if order != old order and not rules.catches_missed_train(round, order, old order) {
-    rules.best_saving(round, order, old order) >= least_saving
-  }
-
+  // He gets the improved order just if it's worth learning, as it always is with no least saving.
   claim if succeeds {
-    today = search.improved(round, old order, longest_run)
-    order == today or rules.best_saving(round, today, order) < least_saving
+    order == rules.to_ride(round, old order, improved_order, least_saving)
   }
 
-  // A least saving never changes how many lunches miss the train.
+  claim if succeeds and least_saving == 0 { order == improved_order }
+
+  // No move would make the improved order better.
   claim if succeeds {
-    today = search.improved(round, old order, longest_run)
-    rules.missed_lunches(round, order) == rules.missed_lunches(round, today)
+    rules.is_settled(round, improved_order, longest_run, door_limit)
   }
 
-  // This says exactly when the given order is kept.
+  // Carriers learn their rounds by heart, so the order that gives up nothing at the doors is passed
+  // over only to catch the train. This avoids `catches_missed_train`, which `is_better` goes by.
   claim if succeeds {
-    today = search.improved(round, old order, longest_run)
-    order == rules.to_ride(round, old order, today, least_saving)
+    doors_first = search.doors_first(round, old order, longest_run).order
+    improved_order == doors_first
+      or (rules.catches_train(round, improved_order)
+        and not rules.catches_train(round, doors_first))
   }
 
-  // No move that would improve it is left, unless a least saving keeps the given order.
-  claim if succeeds and (least_saving == 0 or order != old order) {
-    rules.is_settled(round, order, longest_run, door_limit)
-  }
-
-  // The train is missed only if no move would catch it, from the given order or from the result,
-  // with the doors no later than they were given.
+  // The train is missed only if no move would save it, from the given order or from the result.
   claim if succeeds and not rules.catches_train(round, order) {
     rules.is_train_out_of_reach(round, old order, longest_run, door_limit)
       and rules.is_train_out_of_reach(round, order, longest_run, door_limit)
   }
 
-  // Carriers learn their rounds by heart, so the order that gives up nothing at the doors is passed
-  // over only to catch the train. This avoids `catches_missed_train`, which `is_better` goes by.
-  claim if succeeds and (least_saving == 0 or order != old order) {
-    doors_first = search.doors_first(round, old order, longest_run).order
-    order == doors_first
-      or (rules.catches_train(round, order) and not rules.catches_train(round, doors_first))
-  }
-
-  claim if succeeds { rules.is_timetable(round, order, result) }
-
-  // This is the order that `share` starts from. There's never a third one.
-  claim if succeeds and (least_saving == 0 or order != old order) {
-    order == search.improved(round, old order, longest_run)
+  // The rest guard against a slip in a term. However lateness is added up, a round that was on time
+  // stays on time. And whatever `to_ride` says, a least saving keeps no lunch off the train.
+  claim if rules.meets_every_window(round, old order) { rules.meets_every_window(round, order) }
+  claim if rules.catches_train(round, old order) { rules.catches_train(round, order) }
+  claim if succeeds {
+    rules.missed_lunches(round, order) == rules.missed_lunches(round, improved_order)
   }
 
   round.check_order(order)
@@ -126,45 +114,86 @@ export fn share(
   relief: Relief,
   least_saving: LeastSaving = 0,
 ) -> SharedRound fails BadOrder {
+  spec door_limit = rules.door_lateness(round, order)
+  spec improved_order = search.improved(round, order, longest_run)
+  spec from_station = rules.from_station(round, relief.start_time)
+  spec carrier_stops = rules.carrier_stops(result)
+  spec relief_stops = rules.relief_stops(result)
+  spec relief_door_limit = door_limit - result.carrier.door_lateness
+
+  // The call ends, and only a bad order is refused.
   claim terminates
   claim succeeds == rules.visits_each_once(round, order)
   claim if fails fault { rules.has_fault(round, order, fault) }
 
   // No tin is lost or fetched twice, and the relief gets only those that he may carry.
+  claim if succeeds { rules.visits_each_once(round, carrier_stops + relief_stops) }
   claim if succeeds {
-    rules.visits_each_once(round, rules.carrier_stops(result) + rules.relief_stops(result))
+    relief_stops.size <= relief.room
+      and every household in relief_stops { not rules.is_pinned(round, household) }
+  }
+
+  // A pinned stop moves only to close up the gap that a handover leaves.
+  claim if succeeds {
+    rules.keeps_pins(round, order, improved_order)
+      and rules.closes_up_pins(round, improved_order, carrier_stops, relief_stops)
+  }
+
+  // Every number is exact for the stops that each timetable lists.
+  claim if succeeds { rules.is_timetable(round, carrier_stops, result.carrier) }
+  claim if succeeds and result.relief is some(times) {
+    rules.is_timetable(from_station, relief_stops, times)
   }
 
   claim if succeeds {
-    taken = rules.relief_stops(result)
-    taken.size <= relief.room and every household in taken { not rules.is_pinned(round, household) }
-  }
-
-  claim if succeeds {
-    today = search.improved(round, order, longest_run)
-    rules.keeps_pins(round, order, today)
-      and rules.closes_up_pins(
-        round,
-        today,
-        rules.carrier_stops(result),
-        rules.relief_stops(result),
-      )
+    result.missed_lunches
+      == rules.missed_lunches(round, carrier_stops)
+        + rules.missed_lunches(from_station, relief_stops)
   }
 
   // Neither the doors' total nor a rider's lateness for the train is more than in the given order.
-  spec from_station = rules.from_station(round, relief.start_time)
   claim if succeeds {
-    result.carrier.door_lateness + (result.relief?.door_lateness else 0)
-      <= rules.door_lateness(round, order)
+    result.carrier.door_lateness + (result.relief?.door_lateness else 0) <= door_limit
+      and max(result.carrier.train_lateness, result.relief?.train_lateness else 0)
+        <= rules.train_lateness(round, order)
   }
 
-  claim if succeeds {
-    max(result.carrier.train_lateness, result.relief?.train_lateness else 0)
-      <= rules.train_lateness(round, order)
+  // The relief stays at home only if the improved order catches the train or no handover is
+  // allowed. The carrier then rides what `improve` gives.
+  claim if succeeds and result.relief is none {
+    rules.catches_train(round, improved_order) or every stretch: rules.Stretch {
+      not stretch.is_allowed(round, improved_order, order, relief)
+    }
   }
 
-  // The relief never rides for nothing, and no allowed handover would get more lunches on the
-  // train.
+  claim if succeeds and result.relief is none {
+    carrier_stops == rules.to_ride(round, order, improved_order, least_saving)
+  }
+
+  // Otherwise he's given the best handover, and each rider's stops are improved by themselves.
+  claim if succeeds and result.relief is not none {
+    not rules.catches_train(round, improved_order) and any stretch: rules.Stretch {
+      kept = stretch.kept(round, improved_order)
+      taken = stretch.taken(round, improved_order)
+      stretch.is_best(round, improved_order, order, relief)
+        and carrier_stops == search.improved(round, kept, longest_run)
+        and relief_stops
+          == search.improved_for_relief(from_station, taken, longest_run, relief_door_limit)
+    }
+  }
+
+  // Neither rider misses a train that one move would save, counting both riders' doors.
+  claim if succeeds and result.carrier.train_lateness > 0 {
+    rules.is_train_out_of_reach(round, order, longest_run, door_limit)
+      and rules.is_train_out_of_reach(round, carrier_stops, longest_run, door_limit)
+  }
+
+  claim if succeeds and result.relief is some(times) and times.train_lateness > 0 {
+    rules.is_train_out_of_reach(from_station, relief_stops, longest_run, relief_door_limit)
+  }
+
+  // The rest guard against a slip in a term. Whatever `is_allowed` says, the relief never rides for
+  // nothing. Whatever `is_best` says, no allowed handover would get more lunches onto the train.
   claim if succeeds and result.relief is some(times) {
     result.carrier.train_lateness == 0
       and times.visits.size >= 1
@@ -172,74 +201,11 @@ export fn share(
   }
 
   claim if succeeds {
-    today = search.improved(round, order, longest_run)
     every stretch: rules.Stretch {
-      if stretch.is_allowed(round, today, order, relief) {
-        result.missed_lunches <= rules.missed_lunches(from_station, stretch.taken(round, today))
+      if stretch.is_allowed(round, improved_order, order, relief) {
+        result.missed_lunches
+          <= rules.missed_lunches(from_station, stretch.taken(round, improved_order))
       }
-    }
-  }
-
-  // Every number is exact for the stops that each timetable lists.
-  claim if succeeds {
-    rules.is_timetable(round, rules.carrier_stops(result), result.carrier)
-  }
-
-  claim if succeeds and result.relief is some(times) {
-    rules.is_timetable(from_station, rules.relief_stops(result), times)
-  }
-
-  claim if succeeds {
-    result.missed_lunches
-      == rules.missed_lunches(round, rules.carrier_stops(result))
-        + rules.missed_lunches(from_station, rules.relief_stops(result))
-  }
-
-  // The relief is sent exactly when the improved order misses the train and a handover is allowed.
-  claim if succeeds and result.relief is none {
-    today = search.improved(round, order, longest_run)
-    rules.catches_train(round, today)
-      or every stretch: rules.Stretch { not stretch.is_allowed(round, today, order, relief) }
-  }
-
-  // Without him, the carrier rides what `improve` gives.
-  claim if succeeds and result.relief is none {
-    today = search.improved(round, order, longest_run)
-    rules.carrier_stops(result) == rules.to_ride(round, order, today, least_saving)
-  }
-
-  claim if succeeds and result.relief is none and least_saving == 0 {
-    rules.carrier_stops(result) == search.improved(round, order, longest_run)
-  }
-
-  // As in `improve`, he never misses a train that one move would catch.
-  spec door_limit = rules.door_lateness(round, order)
-  claim if succeeds and result.carrier.train_lateness > 0 {
-    rules.is_train_out_of_reach(round, order, longest_run, door_limit)
-      and rules.is_train_out_of_reach(round, rules.carrier_stops(result), longest_run, door_limit)
-  }
-
-  // Nor does the relief, by one move from his result, counting both riders' doors.
-  claim if succeeds and result.relief is some(times) and times.train_lateness > 0 {
-    left = door_limit - result.carrier.door_lateness
-    rules.is_train_out_of_reach(from_station, rules.relief_stops(result), longest_run, left)
-  }
-
-  // The relief is given the best handover, and then each rider's stops are improved by themselves.
-  // The relief goes beyond that only to catch the train.
-  claim if succeeds and result.relief is not none {
-    today = search.improved(round, order, longest_run)
-    left = door_limit - result.carrier.door_lateness
-    not rules.catches_train(round, today) and any stretch: rules.Stretch {
-      stretch.is_best(round, today, order, relief)
-        and rules.carrier_stops(result)
-          == search.improved(round, stretch.kept(round, today), longest_run)
-        and rules.relief_stops(result) == search.improved_for_relief(
-          from_station,
-          stretch.taken(round, today),
-          longest_run,
-          left,
-        )
     }
   }
 
