@@ -186,7 +186,7 @@ For every call that passes the checks below:
 - An order is refused exactly when it doesn't list each household once, and is then left as it was. The household that the refusal names really is unknown, repeated or missing.
 - The call ends, and nothing overflows or panics, short of running out of memory.
 
-The claims are in tiffin.stet. The terms that they use are in src/rules.stet and src/sharing.stet, which call none of the library's code. The exceptions are the doors-first order and the improved orders, which the claims take from the library's own search. A term could itself be wrong, so src/checks.stet proves that those for the timetable, a move, *better*, *worth learning*, a stretch and the relief's start agree with a second description of each.
+The claims are in tiffin.stet. The terms that they use are in src/rules.stet and src/relief_rules.stet, which call none of the library's code. The exceptions are the doors-first order and the improved orders, which the claims take from the library's own search. A term could itself be wrong, so src/checks.stet proves that those for the timetable, a move, *better*, *worth learning*, a stretch and the relief's start agree with a second description of each.
 
 **Where the proofs stop.** They're about the Stet code, and take the travel times and windows as given. They don't say that the order is the best one, that an on-time order is found when there is one, or how long a call takes. A result may miss a train that two moves would catch. And only the doors' total is protected: in a round that was already late, a household that was on time may become late.
 

@@ -9,7 +9,8 @@ import ./src/round { BadOrder, Round }
 import ./src/rules
 import ./src/saving { LeastSaving }
 import ./src/search { RunLength }
-import ./src/timetable { SharedRound, Timetable }
+import ./src/sharing { SharedRound }
+import ./src/timetable { Timetable }
 
 // A `longest_run` that suits most rounds.
 export const usual_longest_run = 3
@@ -211,34 +212,14 @@ export fn share(
 
   round.check_order(order)
   improved = search.improved(round, order, longest_run)
-  proof rules.pins_match(round, order, improved)
-  misses_train = Outcome.of(round, improved).train_lateness > 0
-  best = if misses_train { handover.best(round, improved, order, relief) } else { none }
-  chosen = best else {
-    ridden = saving.order_to_ride(round, order, improved, least_saving)
-    prove if not rules.catches_train(round, ridden) {
-      rules.is_train_out_of_reach(round, order, longest_run, door_limit)
-        and rules.is_train_out_of_reach(round, ridden, longest_run, door_limit)
-    }
-
-    return SharedRound.alone(round, ridden)
+  chosen = handover.choose(round, improved, order, relief) else {
+    proof rules.pins_match(round, order, improved)
+    proof rules.settled_is_out_of_reach(round, improved, longest_run, door_limit)
+    return SharedRound.alone(round, saving.order_to_ride(round, order, improved, least_saving))
   }
 
-  relief_round = round.from_station(relief.start_time)
-  kept = search.improved(round, chosen.kept, longest_run)
-
-  // The relief's train is worth whatever the carrier leaves of the given total at the doors.
-  left = Outcome.of(round, order).door_lateness - Outcome.of(round, kept).door_lateness
-  taken = search.improved_for_relief(relief_round, chosen.taken, longest_run, door_limit: left)
-  shared = SharedRound.of(Timetable.of(round, kept), Timetable.of(relief_round, taken))
-
-  // Improving only reorders a rider's stops and makes him no later, so the handover's rules hold.
-  prove rules.carrier_stops(shared) == kept, rules.relief_stops(shared) == taken
-  proof chosen.stretch.meaning().shares_out(round, improved, kept, taken)
-  proof chosen.stretch.meaning().closes_up(round, improved, kept, taken)
-  prove shared.carrier.train_lateness == 0
-  prove shared.missed_lunches == rules.missed_lunches(from_station, taken)
-  proof chosen.stretch.meaning().misses_fewest(round, improved, order, relief)
+  shared = SharedRound.after(chosen, round, order, longest_run, relief)
+  proof chosen.stretch.meaning().survives_reordering(round, improved, order, relief, shared)
   shared
 }
 

@@ -34,15 +34,20 @@ pub spec fn Handover.is_from(self, round: Round, order: [Size]) -> Bool {
 // tins handed over, where the stretch begins, and then forward before backward.
 type Rank = (Size, i128, Size, Size, Bool)
 
-// Returns the best handover from `order` that's allowed. The limits come from the `given` order.
-pub fn best(round: Round, order: [Size], given: [Size], relief: Relief) -> Handover? {
+// Returns the best handover from `order` that's allowed, or none if `order` catches the train as it
+// is. The limits come from the `given` order.
+pub fn choose(round: Round, order: [Size], given: [Size], relief: Relief) -> Handover? {
   proved require round.fits(order), round.fits(given)
   claim if result is some(handover) {
-    handover.is_from(round, order)
+    not rules.catches_train(round, order)
+      and handover.is_from(round, order)
       and handover.stretch.meaning().is_best(round, order, given, relief)
   } else {
-    every stretch: rules.Stretch { not stretch.is_allowed(round, order, given, relief) }
+    rules.catches_train(round, order)
+      or every stretch: rules.Stretch { not stretch.is_allowed(round, order, given, relief) }
   }
+
+  if Outcome.of(round, order).train_lateness == 0 { return none }
 
   limits = Outcome.of(round, given)
   relief_round = round.from_station(relief.start_time)

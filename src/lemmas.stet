@@ -102,14 +102,53 @@ pub proof fn same_slots(round: Round, a: [Size], b: [Size]) {
   )
 }
 
-// However each rider reorders his own stops, the two of them collect every tin once.
-pub proof fn Stretch.shares_out(
+// A move that saved the train would be a better one.
+pub proof fn settled_is_out_of_reach(
+  round: Round,
+  order: [Size],
+  longest_run: Int,
+  door_limit: Int,
+) {
+  require is_settled(round, order, longest_run, door_limit)
+  claim catches_train(round, order) or is_train_out_of_reach(round, order, longest_run, door_limit)
+}
+
+// Improving only reorders a rider's stops and makes him no later, so the handover's rules hold.
+pub proof fn Stretch.survives_reordering(
   self,
   round: Round,
   order: [Size],
-  carrier: [Size],
-  relief: [Size],
+  given: [Size],
+  relief: Relief,
+  shared: SharedRound,
 ) {
+  spec kept = carrier_stops(shared)
+  spec taken = relief_stops(shared)
+
+  require visits_each_once(round, order), @is_best(round, order, given, relief)
+  require is_permutation(kept, @kept(round, order)), keeps_pins(round, @kept(round, order), kept)
+  require is_permutation(taken, @taken(round, order))
+  require train_lateness(round, kept) <= train_lateness(round, @kept(round, order))
+
+  claim visits_each_once(round, kept + taken), kept.size + taken.size == order.size
+  claim every household in taken { not is_pinned(round, household) }
+  claim closes_up_pins(round, order, kept, taken)
+  claim kept.size >= 1, catches_train(round, kept)
+
+  spec relief_round = from_station(round, relief.start_time)
+  claim every other: Stretch {
+    if other.is_allowed(round, order, given, relief) {
+      missed_lunches(relief_round, @taken(round, order))
+        <= missed_lunches(relief_round, other.taken(round, order))
+    }
+  }
+
+  @shares_out(round, order, kept, taken)
+  @closes_up(round, order, kept, taken)
+}
+
+// However each rider reorders his own stops, the two of them collect every tin once.
+proof fn Stretch.shares_out(self, round: Round, order: [Size], carrier: [Size], relief: [Size]) {
   require visits_each_once(round, order), @fits(round, order)
   require is_permutation(carrier, @kept(round, order)), is_permutation(relief, @taken(round, order))
   claim visits_each_once(round, carrier + relief), carrier.size + relief.size == order.size
@@ -158,7 +197,7 @@ pub proof fn pins_match(round: Round, given: [Size], order: [Size]) {
   }
 }
 
-pub proof fn Stretch.closes_up(self, round: Round, order: [Size], carrier: [Size], relief: [Size]) {
+proof fn Stretch.closes_up(self, round: Round, order: [Size], carrier: [Size], relief: [Size]) {
   require keeps_pins(round, @kept(round, order), carrier),
     is_permutation(relief, @taken(round, order))
   require every household in relief { not is_pinned(round, household) }
@@ -184,22 +223,4 @@ proof fn place_among_the_rest(order: [Size], taken: [Size], at: Int) {
 
   filter_join(order[..at], order[at..], household => not taken.has(household))
   prove order[at..] == [order[at]] + order[at + 1..]
-}
-
-pub proof fn Stretch.misses_fewest(
-  self,
-  round: Round,
-  order: [Size],
-  given: [Size],
-  relief: Relief,
-) {
-  require @is_best(round, order, given, relief)
-
-  spec relief_round = from_station(round, relief.start_time)
-  claim every other: Stretch {
-    if other.is_allowed(round, order, given, relief) {
-      missed_lunches(relief_round, @taken(round, order))
-        <= missed_lunches(relief_round, other.taken(round, order))
-    }
-  }
 }

@@ -1,11 +1,12 @@
 // The terms that the claims use, written from SPEC.md. None of this is built, and it calls none of
 // the library's code, so that one slip can't change both.
 
-part lemmas, sharing
+part lemmas, relief_rules
 
 import ./handover { Relief }
 import ./round { BadOrder, Minutes, Round }
-import ./timetable { LateStop, SharedRound, Timetable, Visit }
+import ./sharing { SharedRound }
+import ./timetable { LateStop, Timetable, Visit }
 
 pub spec fn visits_each_once(round: Round, order: [Size]) -> Bool {
   (every household in order { household < round.households.size })

@@ -1,124 +1,78 @@
-// The terms for a round that's shared with a relief.
+// Shares a round between the carrier and a relief, once handover.stet has chosen the relief's tins.
 
-part of rules
+import ./handover { Handover, Relief }
+import ./outcome { Outcome }
+import ./round { Round }
+import ./rules
+import ./search { RunLength }
+import ./timetable { Timetable }
 
-// The round as the relief rides it. He starts at the station, so he goes by its row of the matrix
-// wherever the carrier would go by the start's.
-pub spec fn from_station(round: Round, start_time: Minutes) -> Round {
-  opaque
-
-  claim result.households == round.households
-
-  places = round.households.size + 2
-  travel = range_list(0, round.travel.size).map(at => {
-    is_from_start = (places - 2) * places <= at < (places - 1) * places
-    round.travel.get(if is_from_start { at + places } else { at }) else 0
-  })
-
-  Round { ..round, travel, start_time }
+// One morning's round, which a relief may have shared.
+pub data SharedRound {
+  carrier: Timetable,
+  // This is none if the relief isn't sent.
+  relief: Timetable?,
+  // The number of lunches that miss the train, with either rider.
+  missed_lunches: Int,
 }
 
-// The households that the carrier's timetable visits, in its order.
-pub spec fn carrier_stops(shared: SharedRound) -> [Size] {
-  shared.carrier.visits.map(visit => visit.household)
+// The carrier rides the whole of `order`, and the relief isn't sent.
+pub fn SharedRound.alone(round: Round, order: [Size]) -> SharedRound {
+  proved require round.fits(order)
+  claim result.relief is none, rules.carrier_stops(result) == order
+  claim rules.is_timetable(round, order, result.carrier)
+  claim result.missed_lunches == rules.missed_lunches(round, order)
+
+  SharedRound.of(Timetable.of(round, order), none)
 }
 
-// The same for the relief, who has none if he isn't sent.
-pub spec fn relief_stops(shared: SharedRound) -> [Size] {
-  times = shared.relief else return []
-  times.visits.map(visit => visit.household)
-}
-
-// The lunches that miss the train with one rider.
-pub spec fn missed_lunches(round: Round, order: [Size]) -> Int {
-  if catches_train(round, order) { 0 } else { order.size }
-}
-
-pub spec fn unpinned(round: Round, order: [Size]) -> [Size] {
-  order.filter(household => not is_pinned(round, household))
-}
-
-// True if each pinned stop of `order` is in `kept`, one place sooner for each stop before it that's
-// `taken`.
-pub spec fn closes_up_pins(round: Round, order: [Size], kept: [Size], taken: [Size]) -> Bool {
-  every at, household in order {
-    if is_pinned(round, household) {
-      kept.get(at - order[..at].count(other => taken.has(other))) == household
-    }
-  }
-}
-
-// `size` of an order's unpinned stops, beginning with the one at `from`. This isn't the code's own
-// Stretch, so that narrowing that type can't narrow the claims about every handover.
-pub spec data Stretch { from: Int, size: Int, is_reversed: Bool }
-
-pub spec fn Stretch.fits(self, round: Round, order: [Size]) -> Bool {
-  @size >= 1 and 0 <= @from <= unpinned(round, order).size - @size
-}
-
-// The relief's stops, in the order that he'd ride them.
-pub spec fn Stretch.taken(self, round: Round, order: [Size]) -> [Size] {
-  opaque
-
-  if not @fits(round, order) { return [] }
-  forward = unpinned(round, order)[@from..@from + @size]
-  if @is_reversed { forward.reversed() } else { forward }
-}
-
-// The carrier's stops, which stay in the same order.
-pub spec fn Stretch.kept(self, round: Round, order: [Size]) -> [Size] {
-  opaque
-
-  order.filter(household => not @taken(round, order).has(household))
-}
-
-// True if this stretch of `order` may be handed over. The limits come from the `given` order.
-pub spec fn Stretch.is_allowed(
-  self,
+// Each rider's stops are improved as a round of their own, and no more tins change hands.
+pub fn SharedRound.after(
+  chosen: Handover,
   round: Round,
-  order: [Size],
   given: [Size],
+  longest_run: RunLength,
   relief: Relief,
-) -> Bool {
-  opaque
+) -> SharedRound {
+  spec from_station = rules.from_station(round, relief.start_time)
+  spec door_limit = rules.door_lateness(round, given)
+  spec carrier_stops = rules.carrier_stops(result)
+  spec relief_stops = rules.relief_stops(result)
 
-  kept = @kept(round, order)
-  taken = @taken(round, order)
-  relief_round = from_station(round, relief.start_time)
-  @fits(round, order)
-    and @size <= relief.room
-    and kept.size >= 1
-    and catches_train(round, kept)
-    and door_lateness(round, kept) + door_lateness(relief_round, taken)
-      <= door_lateness(round, given)
-    and train_lateness(relief_round, taken) <= train_lateness(round, given)
+  proved require round.fits(given), round.fits(chosen.kept), round.fits(chosen.taken)
+  proved require rules.door_lateness(round, chosen.kept)
+      + rules.door_lateness(from_station, chosen.taken)
+    <= door_limit
+
+  claim carrier_stops == search.improved(round, chosen.kept, longest_run)
+  claim search.is_same_or_better(round, chosen.kept, carrier_stops, door_limit)
+  claim rules.is_timetable(round, carrier_stops, result.carrier)
+
+  spec relief_limit = door_limit - result.carrier.door_lateness
+  claim 0 <= relief_limit <= i128.max_value()
+  claim relief_stops
+    == search.improved_for_relief(from_station, chosen.taken, longest_run, relief_limit)
+  claim search.is_same_or_better(from_station, chosen.taken, relief_stops, relief_limit)
+  claim rules.is_settled(from_station, relief_stops, longest_run, relief_limit)
+  claim result.relief is some(times) and rules.is_timetable(from_station, relief_stops, times)
+
+  claim result.missed_lunches
+    == rules.missed_lunches(round, carrier_stops) + rules.missed_lunches(from_station, relief_stops)
+
+  carrier = Timetable.of(round, search.improved(round, chosen.kept, longest_run))
+
+  // The relief's train is worth whatever the carrier leaves of the given total at the doors.
+  relief_door_limit = Outcome.of(round, given).door_lateness - carrier.door_lateness
+  relief_round = round.from_station(relief.start_time)
+  taken = search.improved_for_relief(relief_round, chosen.taken, longest_run, relief_door_limit)
+  SharedRound.of(carrier, Timetable.of(relief_round, taken))
 }
 
-// What the choice goes by, most important first. The lowest wins.
-pub spec fn Stretch.merits(
-  self,
-  round: Round,
-  order: [Size],
-  relief: Relief,
-) -> (Int, Int, Int, Int, Bool) {
-  opaque
-
-  taken = @taken(round, order)
-  relief_round = from_station(round, relief.start_time)
-  at_doors = door_lateness(round, @kept(round, order)) + door_lateness(relief_round, taken)
-  (missed_lunches(relief_round, taken), at_doors, @size, @from, @is_reversed)
+fn SharedRound.of(take carrier: Timetable, take relief: Timetable?) -> SharedRound {
+  missed_lunches = lunches_missed_by(carrier) + (relief.map(lunches_missed_by) else 0)
+  SharedRound { carrier, relief, missed_lunches }
 }
 
-pub spec fn Stretch.is_best(
-  self,
-  round: Round,
-  order: [Size],
-  given: [Size],
-  relief: Relief,
-) -> Bool {
-  @is_allowed(round, order, given, relief) and every other: Stretch {
-    if other.is_allowed(round, order, given, relief) {
-      @merits(round, order, relief) <= other.merits(round, order, relief)
-    }
-  }
+fn lunches_missed_by(rider: Timetable) -> Size {
+  if rider.train_lateness > 0 { rider.visits.size } else { 0 }
 }

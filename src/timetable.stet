@@ -36,15 +36,6 @@ pub data Timetable {
   riding: Int,
 }
 
-// One morning's round, which a relief may have shared.
-pub data SharedRound {
-  carrier: Timetable,
-  // This is none if the relief isn't sent.
-  relief: Timetable?,
-  // The number of lunches that miss the train, with either rider.
-  missed_lunches: Int,
-}
-
 pub fn Timetable.of(round: Round, order: [Size]) -> Timetable {
   proved require round.fits(order)
   claim rules.is_timetable(round, order, result)
@@ -83,23 +74,4 @@ pub fn Timetable.of(round: Round, order: [Size]) -> Timetable {
     .map(visit => LateStop { household: visit.household, minutes: visit.late })
 
   Timetable { visits, late_stops, door_lateness, station_arrival, train_lateness, riding }
-}
-
-pub fn SharedRound.of(take carrier: Timetable, take relief: Timetable?) -> SharedRound {
-  missed_lunches = carrier.missed_lunches() + (relief?.missed_lunches() else 0)
-  SharedRound { carrier, relief, missed_lunches }
-}
-
-// The carrier rides the whole of `order`, and the relief isn't sent.
-pub fn SharedRound.alone(round: Round, order: [Size]) -> SharedRound {
-  proved require round.fits(order)
-  claim result.relief is none, rules.carrier_stops(result) == order
-  claim rules.is_timetable(round, order, result.carrier)
-  claim result.missed_lunches == rules.missed_lunches(round, order)
-
-  SharedRound.of(Timetable.of(round, order), none)
-}
-
-fn Timetable.missed_lunches(self) -> Size {
-  if @train_lateness > 0 { @visits.size } else { 0 }
 }

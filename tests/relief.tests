@@ -4,7 +4,8 @@ import ./model
 import ./samples { Sample, Scale, on_a_road, window }
 import /src/handover { Relief }
 import /src/round { Household, Minutes, Round }
-import /src/timetable { LateStop, SharedRound, Timetable }
+import /src/sharing { SharedRound }
+import /src/timetable { LateStop, Timetable }
 import /tiffin { improve, share, timetable_of }
 
 // The carrier sets off from mark 0, and the station is at mark 6.

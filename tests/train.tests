@@ -5,7 +5,8 @@ import ./samples { Sample, Scale, on_a_road, window }
 import /src/handover { Relief }
 import /src/round { Household, Minutes, Round }
 import /src/search
-import /src/timetable { LateStop, SharedRound, Timetable }
+import /src/sharing { SharedRound }
+import /src/timetable { LateStop, Timetable }
 import /tiffin { improve, share }
 
 fn improved(
