@@ -1,44 +1,39 @@
+import ./calls { improved, stops }
 import ./model
-import ./samples { Sample, on_a_road, window }
+import ./samples { RunLength, Sample, on_a_road, window }
 import /src/round { Household, Round }
 import /src/timetable { LateStop }
-import /tiffin { improve, timetable_of, usual_longest_run }
+import /tiffin { improve, timetable_of }
 
 const any_time = window(0, 1000)
 const pinned = Household { ..any_time, is_pinned: true }
 
-fn improved(round: Round, order: [Size], longest_run: Int = usual_longest_run) -> List<Size> {
-  var changed = copy order
-  _ = improve(round, edit changed, longest_run)
-  changed
-}
-
 test "a zigzag is straightened" {
   round = on_a_road([1, 2, 3, 4, 0, 5], [any_time; 4])
-  expect improved(round, [2, 0, 3, 1]) == [0, 1, 2, 3]
+  expect stops(improved(round, [2, 0, 3, 1])) == [0, 1, 2, 3]
 }
 
 test "a run isn't reversed into a one-way street" {
   // The start is beside household 1 and the station beside 0, but from 1 to 0 is a long way round.
   travel: List<u32> = [0, 1, 9, 1] + [20, 0, 9, 2] + [2, 1, 0, 9] + [9, 9, 9, 0]
   round = Round { households: [any_time, any_time], travel, start_time: 0, train_time: 99 }
-  expect improved(round, [0, 1]) == [0, 1]
-  expect improved(round, [1, 0]) == [0, 1]
+  expect stops(improved(round, [0, 1])) == [0, 1]
+  expect stops(improved(round, [1, 0])) == [0, 1]
 }
 
 test "the carrier rides further if waiting would make another door late" {
   round = on_a_road([1, 3, 0, 4], [window(10, 12), window(0, 5)])
-  expect improved(round, [0, 1]) == [1, 0]
+  expect stops(improved(round, [0, 1])) == [1, 0]
 }
 
 test "with the same arrival at the station, less riding wins" {
   round = on_a_road([1, 2, 3, 0, 4], [any_time, any_time, window(50, 55)])
-  expect improved(round, [1, 0, 2]) == [0, 1, 2]
+  expect stops(improved(round, [1, 0, 2])) == [0, 1, 2]
 }
 
 test "two stops change places across a pinned one" {
   round = on_a_road([1, 2, 3, 0, 4], [any_time, pinned, any_time])
-  expect improved(round, [2, 1, 0]) == [0, 1, 2]
+  expect stops(improved(round, [2, 1, 0])) == [0, 1, 2]
 }
 
 test "a pinned stop stays, even though it's late there" {
@@ -52,20 +47,20 @@ test "the train and the doors aren't traded for each other" {
   // [0, 1] is a minute late at a door, and at the station by 5. [1, 0] is on time, and there by 6.
   marks = [1, 2, 0, 4]
   households = [window(2, 9), window(0, 2)]
-  expect improved(on_a_road(marks, households, train_time: 5), [0, 1]) == [0, 1]
-  expect improved(on_a_road(marks, households, train_time: 5), [1, 0]) == [1, 0]
-  expect improved(on_a_road(marks, households, train_time: 6), [0, 1]) == [1, 0]
+  expect stops(improved(on_a_road(marks, households, train_time: 5), [0, 1])) == [0, 1]
+  expect stops(improved(on_a_road(marks, households, train_time: 5), [1, 0])) == [1, 0]
+  expect stops(improved(on_a_road(marks, households, train_time: 6), [0, 1])) == [1, 0]
 }
 
 test "an order that's as good as any other is left alone" {
   round = on_a_road([1, 1, 1, 0, 2], [any_time; 3])
-  expect improved(round, [2, 0, 1]) == [2, 0, 1]
+  expect stops(improved(round, [2, 0, 1])) == [2, 0, 1]
 }
 
 test "rounds with nothing to move" {
-  expect improved(on_a_road([0, 1], []), []) == []
-  expect improved(on_a_road([5, 0, 1], [any_time]), [0]) == [0]
-  expect improved(on_a_road([1, 2, 0, 3], [pinned, pinned]), [1, 0]) == [1, 0]
+  expect stops(improved(on_a_road([0, 1], []), [])) == []
+  expect stops(improved(on_a_road([5, 0, 1], [any_time]), [0])) == [0]
+  expect stops(improved(on_a_road([1, 2, 0, 3], [pinned, pinned]), [1, 0])) == [1, 0]
 }
 
 test "a refused order isn't touched" {
@@ -73,8 +68,6 @@ test "a refused order isn't touched" {
   expect improve(on_a_road([1, 2, 3, 0, 4], [any_time; 3]), edit order, 3) fails :repeated(0)
   expect order == [2, 0, 0]
 }
-
-type RunLength = Int where 1 <= it <= 10
 
 test "by the plain model, the rules hold and no move is left" (sample: Sample, run: RunLength) {
   (round, given) = sample.make()
@@ -97,5 +90,5 @@ test "by the plain model, the rules hold and no move is left" (sample: Sample, r
 
 test "giving up on moves early changes no answer" (sample: Sample, run: RunLength) {
   (round, given) = sample.make()
-  expect improved(round, given, run) == model.improved(round, given, run)
+  expect stops(improved(round, given, run)) == model.improved(round, given, run)
 }

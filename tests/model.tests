@@ -31,6 +31,10 @@ pub fn ride(round: Round, order: [Size], delayed_at: Size = 0, delay: Int = 0) -
   Ride { arrivals, door_lateness, train_lateness: max(now - round.train_time, 0), riding }
 }
 
+pub fn station_arrival(round: Round, order: [Size]) -> Int {
+  ride(round, order).arrivals[order.size]
+}
+
 // Cuts a run out of the unpinned stops, puts it back elsewhere, and deals them around the pins.
 pub fn moved(round: Round, order: [Size], move: Move) -> List<Size> {
   free = order.filter(household => not round.households[household].is_pinned)
@@ -81,7 +85,7 @@ pub fn caught_by_one_move(round: Round, given: [Size], longest_run: Size) -> Lis
     .first_where(order => ride(round, order).saves_train(as_given, as_given))
 }
 
-// The answer from before the train came first, which carriers know by heart.
+// The order that gives up nothing at the doors.
 pub fn doors_first(round: Round, given: [Size], longest_run: Size) -> List<Size> {
   settled(round, given, longest_run, (trial, best) => trial.is_better(best))
 }

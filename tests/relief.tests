@@ -1,40 +1,16 @@
 // A relief fetches some of the tins, if that gets the carrier onto the train.
 
+import ./calls { arrivals, improved, not_sent, shared_with, stops }
 import ./model
-import ./samples { Sample, Scale, on_a_road, window }
+import ./samples { RunLength, Sample, Scale, road, window, with_train_at }
 import /src/handover { Relief }
-import /src/round { Household, Minutes, Round }
+import /src/round { Minutes, Round }
 import /src/sharing { SharedRound }
 import /src/timetable { LateStop, Timetable }
-import /tiffin { improve, share, timetable_of }
-
-// The carrier sets off from mark 0, and the station is at mark 6.
-fn road(marks: [Int], households: [Household], train_time: Minutes) -> Round {
-  on_a_road(marks + [0, 6], households, train_time)
-}
-
-fn shared_with(round: Round, start_time: Minutes, room: Size = 3) -> SharedRound {
-  share(round, model.in_number_order(round), 3, Relief { start_time, room })
-}
-
-fn alone(round: Round) -> Timetable {
-  var order = model.in_number_order(round)
-  improve(round, edit order, 3)
-}
-
-fn not_sent(round: Round, missed_lunches: Int) -> SharedRound {
-  SharedRound { carrier: alone(round), relief: none, missed_lunches }
-}
+import /tiffin { share, timetable_of }
 
 fn riders(shared: SharedRound) -> (Timetable, Timetable) {
   (shared.carrier, shared.relief else panic("the relief wasn't sent"))
-}
-
-fn stops(times: Timetable) -> List<Size> { times.visits.map(visit => visit.household) }
-
-// Returns when each door is reached, and then the station.
-fn arrivals(times: Timetable) -> List<Int> {
-  times.visits.map(visit => visit.arrival) + [times.station_arrival]
 }
 
 fn late(household: Size, minutes: Int) -> LateStop { LateStop { household, minutes } }
@@ -45,8 +21,8 @@ fn past_the_station(train_time: Minutes = 12) -> Round {
 
 test "the relief rides a stretch backward, and both riders catch the train" {
   round = past_the_station()
-  expect alone(round) == timetable_of(round, [0, 1, 2])
-  expect (alone(round).door_lateness, alone(round).train_lateness) == (12, 4)
+  expect improved(round) == timetable_of(round, [0, 1, 2])
+  expect (improved(round).door_lateness, improved(round).train_lateness) == (12, 4)
 
   shared = shared_with(round, start_time: 4)
   (carrier, relief) = riders(shared)
@@ -66,13 +42,13 @@ test "the relief's room limits the stretch" {
 
 test "a relief with no room isn't sent" {
   round = past_the_station()
-  expect shared_with(round, start_time: 4, room: 0) == not_sent(round, missed_lunches: 3)
+  expect shared_with(round, start_time: 4, room: 0) == not_sent(improved(round), missed_lunches: 3)
 }
 
 test "the relief isn't sent if the train is caught, however late the doors are" {
   round = past_the_station(train_time: 16)
-  expect shared_with(round, start_time: 4) == not_sent(round, missed_lunches: 0)
-  expect stops(alone(round)) == [0, 1, 2] and alone(round).door_lateness == 12
+  expect shared_with(round, start_time: 4) == not_sent(improved(round), missed_lunches: 0)
+  expect stops(improved(round)) == [0, 1, 2] and improved(round).door_lateness == 12
 }
 
 test "a pinned stop stays with the carrier, and comes one place sooner" {
@@ -113,13 +89,13 @@ test "a stretch passes over a pinned stop" {
   expect stops(relief) == [0, 2] and arrivals(relief) == [2, 3, 4]
   expect stops(carrier) == [1] and carrier.station_arrival == 6
 
-  expect shared_with(round, start_time: 0, room: 1) == not_sent(round, missed_lunches: 3)
-  expect alone(round).train_lateness == 11
+  expect shared_with(round, start_time: 0, room: 1) == not_sent(improved(round), missed_lunches: 3)
+  expect improved(round).train_lateness == 11
 }
 
 test "the relief may miss the train, and the carrier's stops are improved afterward" {
   round = road([2, 5, 7], [window(10, 14), window(6, 8), window(6, 10)], train_time: 12)
-  expect stops(alone(round)) == [2, 1, 0] and alone(round).train_lateness == 4
+  expect stops(improved(round)) == [2, 1, 0] and improved(round).train_lateness == 4
 
   shared = shared_with(round, start_time: 4)
   (carrier, relief) = riders(shared)
@@ -132,7 +108,7 @@ test "the relief may miss the train, and the carrier's stops are improved afterw
 
 test "lunches on the train come before lateness at the doors" {
   round = road([5, 4, 1], [window(4, 5), window(9, 10), window(6, 10)], train_time: 12)
-  expect stops(alone(round)) == [0, 2, 1]
+  expect stops(improved(round)) == [0, 2, 1]
 
   shared = shared_with(round, start_time: 5)
   (carrier, relief) = riders(shared)
@@ -149,7 +125,7 @@ test "the doors may be just as late as in the given order, and no later" {
   (carrier, relief) = riders(shared_with(round, start_time: 5))
   expect stops(relief) == [1] and relief.late_stops == [late(1, 3)]
   expect stops(carrier) == [0, 2]
-  expect shared_with(round, start_time: 6) == not_sent(round, missed_lunches: 3)
+  expect shared_with(round, start_time: 6) == not_sent(improved(round), missed_lunches: 3)
 }
 
 test "the relief may be just as late for the train as the given order, and no later" {
@@ -160,12 +136,12 @@ test "the relief may be just as late for the train as the given order, and no la
   (_, relief) = riders(shared)
   expect stops(relief) == [1] and relief.train_lateness == 2
   expect shared.missed_lunches == 1
-  expect shared_with(round, start_time: 7) == not_sent(round, missed_lunches: 2)
+  expect shared_with(round, start_time: 7) == not_sent(improved(round), missed_lunches: 2)
 }
 
 test "ties go to the fewest tins, and then to the earliest stretch" {
   round = road([5, 6, 3], [window(3, 6), window(4, 6), window(7, 8)], train_time: 11)
-  expect stops(alone(round)) == [0, 1, 2] and alone(round).train_lateness == 1
+  expect stops(improved(round)) == [0, 1, 2] and improved(round).train_lateness == 1
 
   (carrier, relief) = riders(shared_with(round, start_time: 3))
   expect stops(relief) == [1]
@@ -189,7 +165,7 @@ test "the longest run doesn't limit the stretch" {
 test "the lunches that miss the train are counted after the relief's stops are improved" {
   households = [window(11, 14), window(6, 9), window(9, 13), window(9, 15), window(7, 10)]
   round = road([8, 2, 10, 9, 3], households, train_time: 13)
-  expect stops(alone(round)) == [1, 4, 0, 2, 3]
+  expect stops(improved(round)) == [1, 4, 0, 2, 3]
   expect Timetable.of(round.from_station(3), [0, 2, 3]).train_lateness == 4
 
   shared = shared_with(round, start_time: 3)
@@ -255,7 +231,7 @@ test "once the relief catches the train, his order goes on improving" {
 test "handovers are compared as they're made, and not as they'd be once improved" {
   households = [window(2, 6), window(4, 6), window(9, 13), window(4, 8)]
   round = road([7, 5, 5, 0], households, train_time: 10)
-  expect stops(alone(round)) == [1, 0, 2, 3]
+  expect stops(improved(round)) == [1, 0, 2, 3]
 
   shared = shared_with(round, start_time: 5)
   expect stops(riders(shared).1) == [3] and shared.missed_lunches == 1
@@ -273,15 +249,16 @@ test "sharing an order that was just improved can keep the relief at home" {
   expect at_once.relief is not none and at_once.missed_lunches == 0
 
   relief = Relief { start_time: 5, room: 3 }
-  expect share(round, stops(alone(round)), 3, relief) == not_sent(round, missed_lunches: 3)
+  expect share(round, stops(improved(round)), 3, relief)
+    == not_sent(improved(round), missed_lunches: 3)
 }
 
 test "the carrier keeps at least one stop, and a round with none has no lunch to miss" {
   round = road([8], [window(0, 30)], train_time: 7)
-  expect shared_with(round, start_time: 0) == not_sent(round, missed_lunches: 1)
+  expect shared_with(round, start_time: 0) == not_sent(improved(round), missed_lunches: 1)
 
   empty = road([], [], train_time: 5)
-  expect shared_with(empty, start_time: 0) == not_sent(empty, missed_lunches: 0)
+  expect shared_with(empty, start_time: 0) == not_sent(improved(empty), missed_lunches: 0)
 }
 
 test "sharing refuses an order as improving does, even with no room" {
@@ -304,9 +281,8 @@ type Morning = alone | both_catch_it | relief_misses_it
 // The train leaves `tenths` of the way through the given order's ride, since few handovers are
 // allowed for a sample's own.
 fn check_by_model(sample: Sample, longest_run: Size, room: Size, tenths: Int) -> Morning {
-  var (round, given) = sample.make()
-  station_arrival = model.ride(round, given).arrivals[given.size]
-  round.train_time = u32(min(station_arrival * tenths / 10, u32.max_value()))
+  (made, given) = sample.make()
+  round = with_train_at(made, model.station_arrival(made, given) * tenths / 10)
   check_morning(round, given, longest_run, Relief { start_time: round.train_time / 2, room })
 }
 
@@ -317,7 +293,7 @@ fn check_morning(round: Round, given: [Size], longest_run: Size, relief: Relief)
   chosen = model.chosen_handover(round, given, longest_run, relief) else {
     carrier = timetable_of(round, model.improved(round, given, longest_run))
     missed_lunches = if carrier.train_lateness > 0 { given.size } else { 0 }
-    expect shared == SharedRound { carrier, relief: none, missed_lunches }
+    expect shared == not_sent(carrier, missed_lunches)
     return :alone
   }
 
@@ -331,7 +307,6 @@ fn check_morning(round: Round, given: [Size], longest_run: Size, relief: Relief)
   if missed_lunches == 0 { :both_catch_it } else { :relief_misses_it }
 }
 
-type RunLength = Int where 1 <= it <= 10
 type UpToTen = Int where 0 <= it <= 10
 
 test "sharing agrees with the plain model" (

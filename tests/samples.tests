@@ -1,6 +1,7 @@
 // Rounds for the tests.
 
 import random
+import ./model
 import /src/round { Household, Minutes, Round }
 
 pub fn window(ready: Minutes, due: Minutes) -> Household { Household { ready, due } }
@@ -12,6 +13,18 @@ pub fn on_a_road(marks: [Int], households: [Household], train_time: Minutes = 10
   Round { households, travel, start_time: 0, train_time }
 }
 
+// The same, where the carrier sets off from mark 0 and the station is at mark 6.
+pub fn road(marks: [Int], households: [Household], train_time: Minutes = 30) -> Round {
+  on_a_road(marks + [0, 6], households, train_time)
+}
+
+// The train leaves at `minute`, or as near to it as a time can be.
+pub fn with_train_at(round: Round, minute: Int) -> Round {
+  Round { ..round, train_time: u32(minute.clamp(0, u32.max_value())) }
+}
+
+// A longest run may be more than a sample's stops.
+pub type RunLength = Int where 1 <= it <= 10
 pub type StopCount = Int where 0 <= it <= 9
 
 // A small scale makes many ties, and a huge one makes totals that don't fit in a u32.
@@ -42,4 +55,10 @@ pub fn Sample.make(self) -> (Round, List<Size>) {
   rng.shuffle(edit order)
   start_time = u32(rng.below(longest_leg))
   (Round { households, travel, start_time, train_time: u32(rng.below(latest + 1)) }, order)
+}
+
+// The same, but the train leaves `margin` minutes before that order gets to the station.
+pub fn Sample.with_margin(self, margin: Int) -> (Round, List<Size>) {
+  (round, order) = @make()
+  (with_train_at(round, model.station_arrival(round, order) - margin), order)
 }

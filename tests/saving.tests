@@ -1,28 +1,17 @@
 // A carrier is given a new order only if it saves enough to be worth learning.
 
+import ./calls { improved, not_sent, shared_with, stops }
 import ./model
-import ./samples { Sample, on_a_road, window }
+import ./samples { RunLength, Sample, road, window }
 import /src/handover { Relief }
-import /src/round { Household, Minutes, Round }
-import /src/sharing { SharedRound }
-import /src/timetable { LateStop, Timetable }
+import /src/round { Minutes, Round }
+import /src/timetable { LateStop }
 import /tiffin { improve, share, timetable_of }
-
-// The carrier sets off from mark 0, and the station is at mark 6.
-fn road(marks: [Int], households: [Household], train_time: Minutes = 30) -> Round {
-  on_a_road(marks + [0, 6], households, train_time)
-}
 
 // Improves the households' own order, and checks that the timetable is that of `expected` too.
 fn expect_order(round: Round, least_saving: Size, expected: [Size], longest_run: Size = 3) {
-  var order = model.in_number_order(round)
-  expect improve(round, edit order, longest_run, least_saving) == timetable_of(round, expected)
-  expect order == expected
-}
-
-fn improved(round: Round, least_saving: Size) -> Timetable {
-  var order = model.in_number_order(round)
-  improve(round, edit order, 3, least_saving)
+  times = improved(round, longest_run: longest_run, least_saving: least_saving)
+  expect stops(times) == expected and times == timetable_of(round, expected)
 }
 
 // Returns the minutes that an order saves at the doors, at the station and in riding.
@@ -39,7 +28,7 @@ test "less riding is worth learning, and equal is enough" {
   expect savings(round, [1, 0, 2]) == [0, 0, 4]
   expect_order(round, each(0, 4), [1, 0, 2])
   expect_order(round, 5, [0, 1, 2])
-  expect improved(round, 5).visits.map(visit => visit.arrival) == [3, 5, 9]
+  expect improved(round, least_saving: 5).visits.map(visit => visit.arrival) == [3, 5, 9]
 }
 
 test "an earlier arrival at the station is worth learning" {
@@ -54,7 +43,7 @@ test "less lateness at the doors is worth learning, whatever is lost elsewhere" 
   expect savings(round, [1, 0]) == [3, -3, -6]
   expect_order(round, 3, [1, 0])
   expect_order(round, 4, [0, 1])
-  expect improved(round, 4).late_stops == [LateStop { household: 1, minutes: 3 }]
+  expect improved(round, least_saving: 4).late_stops == [LateStop { household: 1, minutes: 3 }]
 }
 
 test "the three savings aren't added together" {
@@ -62,7 +51,7 @@ test "the three savings aren't added together" {
   expect savings(round, [1, 0, 2]) == [3, 4, 4]
   expect_order(round, 0, [1, 0, 2])
   expect_order(round, 5, [0, 1, 2])
-  expect improved(round, 5).late_stops == [LateStop { household: 1, minutes: 3 }]
+  expect improved(round, least_saving: 5).late_stops == [LateStop { household: 1, minutes: 3 }]
 }
 
 test "the saving is that of the whole result, and not of each move" {
@@ -80,7 +69,7 @@ test "missing the train by less is a saving like any other" {
   expect savings(round, [1, 0, 2]) == [0, 4, 4]
   expect_order(round, 4, [1, 0, 2])
   expect_order(round, 5, [0, 1, 2])
-  expect improved(round, 5).train_lateness == 6
+  expect improved(round, least_saving: 5).train_lateness == 6
 }
 
 // This and the next are rule 7 in NOTES.md.
@@ -106,7 +95,7 @@ fn two_moves_from_the_train(train_time: Minutes) -> Round {
 test "an order that catches a missed train is worth learning, however little it saves" {
   round = two_moves_from_the_train(train_time: each(6, 7))
   expect_order(round, each(4, 5, 1000), [1, 0, 2, 4, 3])
-  expect improved(round, 5).station_arrival == 6
+  expect improved(round, least_saving: 5).station_arrival == 6
 }
 
 test "if both orders miss the train, or both catch it, the least saving decides" {
@@ -114,7 +103,7 @@ test "if both orders miss the train, or both catch it, the least saving decides"
   round = two_moves_from_the_train(u32(train_time))
   expect_order(round, 4, [1, 0, 2, 4, 3])
   expect_order(round, 5, [0, 1, 2, 3, 4])
-  expect improved(round, 5).train_lateness == missed_by
+  expect improved(round, least_saving: 5).train_lateness == missed_by
 }
 
 test "the train is worth learning whatever the longest run" {
@@ -122,24 +111,20 @@ test "the train is worth learning whatever the longest run" {
   expect_order(round, each(0, 5), [2, 1, 0], longest_run: each(1, 2))
 }
 
-fn shared_with(round: Round, start_time: Minutes, room: Size, least_saving: Size) -> SharedRound {
-  share(round, model.in_number_order(round), 3, Relief { start_time, room }, least_saving)
-}
-
-fn not_sent(round: Round, order: [Size], missed_lunches: Int) -> SharedRound {
-  SharedRound { carrier: timetable_of(round, order), relief: none, missed_lunches }
-}
-
 test "if the relief isn't needed, the carrier gets what improving gives" {
   round = four_minutes_less_riding()
-  expect shared_with(round, 0, room: 3, least_saving: each(0, 4)) == not_sent(round, [1, 0, 2], 0)
-  expect shared_with(round, 0, room: 3, least_saving: 5) == not_sent(round, [0, 1, 2], 0)
+  expect shared_with(round, 0, room: 3, least_saving: each(0, 4))
+    == not_sent(timetable_of(round, [1, 0, 2]), 0)
+  expect shared_with(round, 0, room: 3, least_saving: 5)
+    == not_sent(timetable_of(round, [0, 1, 2]), 0)
 }
 
 test "if no handover is allowed, the carrier gets what improving gives" {
   round = road([3, 1, 8], [window(0, 20); 3], train_time: 8)
-  expect shared_with(round, 0, room: 0, least_saving: 4) == not_sent(round, [1, 0, 2], 3)
-  expect shared_with(round, 0, room: 0, least_saving: 5) == not_sent(round, [0, 1, 2], 3)
+  expect shared_with(round, 0, room: 0, least_saving: 4)
+    == not_sent(timetable_of(round, [1, 0, 2]), 3)
+  expect shared_with(round, 0, room: 0, least_saving: 5)
+    == not_sent(timetable_of(round, [0, 1, 2]), 3)
 }
 
 test "if the relief is sent, the least saving changes nothing" {
@@ -153,7 +138,7 @@ test "if the relief is sent, the least saving changes nothing" {
 test "a relief who isn't sent doesn't decide whether the train is caught" {
   round = two_moves_from_the_train(train_time: each(6, 7))
   expect shared_with(round, each(0, 30), room: each(0, 3), least_saving: 5)
-    == not_sent(round, [1, 0, 2, 4, 3], 0)
+    == not_sent(timetable_of(round, [1, 0, 2, 4, 3]), 0)
 }
 
 test "a bad order is refused whatever the least saving" {
@@ -165,22 +150,13 @@ test "a bad order is refused whatever the least saving" {
   expect share(four_minutes_less_riding(), order, 3, relief, 1000) fails :repeated(0)
 }
 
-// The train leaves `margin` minutes before the given order gets to the station.
-fn with_margin(sample: Sample, margin: Int) -> (Round, List<Size>) {
-  var (round, given) = sample.make()
-  station_arrival = model.ride(round, given).arrivals[given.size]
-  round.train_time = u32((station_arrival - margin).clamp(0, u32.max_value()))
-  (round, given)
-}
-
 // Returns the least savings at which an answer might change, and the largest that there is.
 fn edges(round: Round, given: [Size], longest_run: Size) -> List<Int> {
-  today = model.ride(round, model.improved(round, given, longest_run))
-  most = today.savings(model.ride(round, given)).max() else panic("there are three savings")
+  after = model.ride(round, model.improved(round, given, longest_run))
+  most = after.savings(model.ride(round, given)).max() else panic("there are three savings")
   [0, most, most + 1, Int.max_value()]
 }
 
-type RunLength = Int where 1 <= it <= 10
 type Margin = Int where -2 <= it <= 20
 
 test "improving agrees with the plain model on each side of the saving" (
@@ -188,10 +164,10 @@ test "improving agrees with the plain model on each side of the saving" (
   run: RunLength,
   margin: Margin,
 ) {
-  (round, given) = with_margin(sample, margin)
+  (round, given) = sample.with_margin(margin)
   for least_saving in edges(round, given, run) {
-    var order = copy given
-    times = improve(round, edit order, run, least_saving)
+    times = improved(round, given, run, least_saving)
+    order = stops(times)
     expect order == model.to_ride(round, given, run, least_saving)
     expect times == timetable_of(round, order)
     expect model.caught_by_one_move(round, order, run) is none
@@ -207,7 +183,7 @@ test "sharing agrees with the plain model on each side of the saving" (
   margin: Margin,
   room: Room,
 ) {
-  (round, given) = with_margin(sample, margin)
+  (round, given) = sample.with_margin(margin)
   relief = Relief { start_time: round.train_time / 2, room }
   is_sent = model.chosen_handover(round, given, run, relief) is not none
   for least_saving in edges(round, given, run) {
@@ -217,7 +193,7 @@ test "sharing agrees with the plain model on each side of the saving" (
     } else {
       order = model.to_ride(round, given, run, least_saving)
       missed_lunches = if model.ride(round, order).train_lateness > 0 { order.size } else { 0 }
-      expect shared == not_sent(round, order, missed_lunches)
+      expect shared == not_sent(timetable_of(round, order), missed_lunches)
     }
   }
 }

@@ -1,5 +1,6 @@
+import ./calls { arrivals }
 import ./model
-import ./samples { Sample, on_a_road, window }
+import ./samples { Sample, on_a_road, road, window }
 import /src/round { BadOrder, Round }
 import /src/timetable { LateStop }
 import /tiffin { timetable_of }
@@ -56,7 +57,7 @@ test "the timetable agrees with the plain model" (sample: Sample) {
   (round, order) = sample.make()
   times = timetable_of(round, order)
   ride = model.ride(round, order)
-  expect times.visits.map(visit => visit.arrival) + [times.station_arrival] == ride.arrivals
+  expect arrivals(times) == ride.arrivals
   expect times.late_stops.sum(stop => stop.minutes) == ride.door_lateness
   expect times.door_lateness == ride.door_lateness
   expect (times.train_lateness, times.riding) == (ride.train_lateness, ride.riding)
@@ -71,7 +72,7 @@ test "leeway is limited by later doors and the train, and a wait adds to it" {
 }
 
 test "once the train is missed, only a wait gives leeway" {
-  round = on_a_road([2, 4, 0, 6], [window(5, 20), window(0, 20)], train_time: 6)
+  round = road([2, 4], [window(5, 20), window(0, 20)], train_time: 6)
   times = timetable_of(round, [0, 1])
   expect times.visits.map(visit => visit.arrival) == [2, 7]
   expect times.visits.map(visit => visit.wait) == [3, 0]
