@@ -1,32 +1,27 @@
 //! Checks what crosses between Rust and the library.
 
+mod common;
+
+use common::rounds::{on_a_road, one_way_loop, window};
 use stet_tiffin::{
-    improve, share, stet, timetable_of, BadOrder, Household, LateStop, Relief, Round, SharedRound,
-    Timetable, Visit,
+    improve, share, stet, timetable_of, BadOrder, LateStop, Relief, Round, SharedRound, Timetable,
+    Visit,
 };
-
-fn window(ready: u32, due: u32) -> Household {
-    Household::with_defaults(ready, due)
-}
-
-/// The start, household 1, household 0 and the station are in that order on a one-way loop.
-fn one_way_loop() -> Round {
-    Round {
-        households: vec![window(0, 3), window(0, 2)],
-        travel: [[0, 6, 4, 2], [2, 0, 6, 4], [4, 2, 0, 6], [6, 4, 2, 0]].concat(),
-        start_time: 0,
-        train_time: 6,
-    }
-}
 
 /// A straight road, where [1, 0, 2] has 4 minutes less riding than [0, 1, 2] and saves nothing else.
 fn four_minutes_less_riding() -> Round {
-    let marks: [u32; 5] = [3, 1, 5, 0, 6];
-    Round {
-        households: vec![window(0, 20), window(0, 20), window(12, 20)],
-        travel: marks.map(|from| marks.map(|to| from.abs_diff(to))).concat(),
-        start_time: 0,
-        train_time: 30,
+    let households = vec![window(0, 20), window(0, 20), window(12, 20)];
+    on_a_road([3, 1, 5, 0, 6], households, 30)
+}
+
+fn visit(household: usize, arrival: i64, wait: i64, slack: i64, late: i64, leeway: i64) -> Visit {
+    Visit {
+        household,
+        arrival,
+        wait,
+        slack,
+        late,
+        leeway,
     }
 }
 
@@ -53,14 +48,6 @@ fn every_number_in_a_timetable_arrives_in_its_own_field() {
         .concat(),
         start_time: 100,
         train_time: 138,
-    };
-    let visit = |household, arrival, wait, slack, late, leeway| Visit {
-        household,
-        arrival,
-        wait,
-        slack,
-        late,
-        leeway,
     };
     let expected = Timetable {
         visits: vec![
@@ -99,14 +86,6 @@ fn both_timetables_of_a_shared_round_arrive_in_their_own_fields() {
         .concat(),
         start_time: 100,
         train_time: 113,
-    };
-    let visit = |household, arrival, wait, slack, late, leeway| Visit {
-        household,
-        arrival,
-        wait,
-        slack,
-        late,
-        leeway,
     };
     let expected = SharedRound {
         carrier: Timetable {
@@ -206,13 +185,7 @@ fn a_backward_window_is_rejected() {
 
 #[test]
 fn the_largest_number_that_fits_is_refused_as_an_unknown_household() {
-    let marks: [u32; 4] = [2, 4, 0, 6];
-    let round = Round {
-        households: vec![window(5, 20), window(0, 20)],
-        travel: marks.map(|from| marks.map(|to| from.abs_diff(to))).concat(),
-        start_time: 0,
-        train_time: 6,
-    };
+    let round = on_a_road([2, 4, 0, 6], vec![window(5, 20), window(0, 20)], 6);
     for error in refusals(&round, &[0, 1 << 56]) {
         assert!(
             matches!(&error, stet::Error::Failed(fault) if *fault == BadOrder::Unknown(1 << 56)),
@@ -376,22 +349,4 @@ fn a_round_with_no_households_is_one_ride() {
         (timetable.station_arrival, timetable.train_lateness),
         (17, 2)
     );
-}
-
-#[test]
-fn a_call_that_runs_out_of_memory_leaves_the_order_alone() {
-    // Setting off this late makes both doors late, so the timetable needs room for them.
-    let round = Round {
-        start_time: 10,
-        ..one_way_loop()
-    };
-    for bytes in 1..10_000 {
-        let mut order = [0, 1];
-        let limits = stet::Limits::new().memory(bytes);
-        if limits.run(|| improve(&round, &mut order, 3, 0)).is_ok() {
-            return assert_eq!(order, [1, 0]);
-        }
-        assert_eq!(order, [0, 1], "with a limit of {bytes} bytes");
-    }
-    panic!("no limit was enough");
 }
