@@ -25,5 +25,8 @@ The *improved order* is the one that the search ends with, whatever the least sa
 - The relief may set off before the carrier.
 - Handing over a tin and boarding the train take no time of their own. A planner adds them to the travel times.
 - Travel times needn't be symmetric or shortest paths.
-- If several moves would catch the train, the first that's found is made, and the order goes on improving from there.
+- If several moves would catch the train, the first that's found is made, and the order goes on improving from there. A move from the given order is made only if improving would otherwise end by missing the train.
+- A stretch is unpinned stops that follow one another, passing over pinned ones. The relief is handed it forward or backward, and the carrier is left the rest in the same order.
+- Between handovers that leave as many lunches missing the train, ties go to the least lateness at the doors in total, then the fewest tins, then the earliest stretch, then forward.
+- The lunches that miss the train are all those of each rider who misses it, counted after both riders' stops are improved.
 - If an order has several faults, the refusal names the first unknown or repeated number in it, or else the lowest one that's missing.

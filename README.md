@@ -1,7 +1,12 @@
 # tiffin
-A library for Rust, written in Stet, that improves the order of a tiffin carrier's pickups. You pass a travel-time matrix, each household's window, the train's time and the current order. It rewrites the order in place, and returns the arrival, wait, slack and lateness at each door. It can leave a round alone when a new order would save too little. On a morning when no reordering catches the train, it can share the round with a relief carrier.
+In Mumbai, a tiffin carrier cycles from home to home each morning to collect freshly cooked lunches, and takes the tins to a train that carries them to offices in the city. Each household has a *window* of a few minutes in which its tin should be collected. A carrier who comes early has to wait, and if he misses the train, every lunch is late.
 
-## Using it
+This library finds a better order for his stops. It's written in Stet, for a planner written in Rust. The planner keeps the addresses and the map, and passes in the travel times, the windows, the train's time and the current order. There are three calls:
+- `improve` rewrites the order in place, and returns its timetable.
+- `timetable_of` returns the timetable of an order as it stands.
+- `share` hands some tins to a relief carrier, on a morning when the carrier would still miss the train.
+
+## Improving a round
 Build the crate, and add `stet_tiffin = { path = "…/dist/rust" }` to your dependencies.
 
 ```sh
@@ -46,66 +51,27 @@ fn main() -> Result<(), Box<dyn std::error::Error>> {
 }
 ```
 
-`timetable_of(&round, &order)` gives the timetable of an order without changing it. Each visit has two kinds of spare time: `slack` is how long that door's window stays open after the carrier arrives, and `leeway` is how much later they could arrive without adding to the lateness there, further on or at the train.
+Each visit in the timetable has two kinds of spare time. Its `slack` is how long that door's window stays open after the carrier arrives. Its `leeway` is how much later he could arrive without adding to the lateness there, further on or at the train.
 
-hosts/rust is a small planner with addresses and a map of one-way streets. Once the crate is built, this prints its round before and after, then a late morning that's shared with a relief, and then a round that's left alone:
+For a fuller example, with addresses and one-way streets, build the crate and then run the small planner in hosts/rust:
 
 ```sh
 cargo run --manifest-path hosts/rust/Cargo.toml
 ```
 
-## How it chooses
-A *move* takes a run of up to `longest_run` unpinned stops, and reverses it, puts it anywhere else, or both. Stops pass a pinned one without shifting it. The library keeps each move that makes the round *better*:
-- An order that catches the train is better than one that misses it, if its total lateness at the doors is no more than that of the order you gave.
-- Otherwise, a better order adds nothing to the minutes by which the train is missed, and is less late at the doors in total, or else sooner at the station, or else has less riding. So no minute at a door is spent just to miss the train by less.
+### How the order is chosen
+A *move* takes a run of up to `longest_run` stops, and reverses it, puts it somewhere else, or both. A *pinned* stop keeps its place while the others pass it. The library makes moves for as long as they give a *better* order, and an order can be better in two ways:
+1. It's less late at the doors in total, or else sooner at the station, or else has less riding, and it's no later for the train.
+2. It *saves the train*. That means that it catches a train which would be missed, with the doors no later in total than in the order you gave.
 
-A round that's given with every window met keeps them all, even if that misses the train.
+The library first goes by the first way alone, which gives the *doors-first order*. It turns to the second only if that order misses the train. What it ends with is the *improved order*.
 
-The library first goes by the second rule alone, until no move helps. Only if that order misses the train does it go on by both. If it still misses the train, and one move from the order you gave would catch it with the doors no later in total, the library makes the first such move that it finds, and improves that order instead. So the *improved order* is either the one that the second rule gives, or one that catches a train which that order misses.
-
-It's a local search, so it can stop short of the best order. The tests give it 100 shuffled rounds of 40 tins that could be ridden on time. With the usual `longest_run` of 3, it got 77 wholly on time, and 16 still missed the train. With one of 40, it got 89 wholly on time, and 1 still missed the train. So if a round is left late, try longer runs.
-
-**Pins weaken the search.** A run that's moved past a pinned stop pushes other stops across it the other way, and there's no move that just exchanges two distant stops. Of 300 shuffled test rounds of 30 tins that could be on time, 0 missed the train with no pins, and 49 did with about a fifth of the stops pinned. On another 300, measured by hand, it was 0 and 24. So pin only the stops that must keep their places.
-
-The time grows by at least the cube of the number of stops. With runs of 3, a round of 40 takes under 10 ms, 200 take a second or two, and 600 up to a minute and a half. With runs as long as the round, 40 take about 20 ms and 200 half a minute. If the search ends by missing the train, looking for one move from your order can add a quarter to a half. To be able to stop a call by `stet::Limits::time`, build the crate with `--cancelable`.
-
-## Leaving a round alone
-Carriers ride from memory, so the last argument of `improve` and `share` is a *least saving*, in whole minutes. The improved order is compared with yours as a whole, and is *worth learning* if it catches a train that yours misses, or if it saves at least that much in any one of three things: the total lateness at the doors, the arrival at the station, or the riding. They aren't added together, and a loss in one doesn't count against another.
-
-If it isn't worth learning, your order stays as it is, and you get its timetable, late stops and all. With 0 you always get the improved order. A negative least saving is refused.
-
-```rust
-use stet_tiffin::{improve, Household, Round, USUAL_LONGEST_RUN};
-
-fn main() -> Result<(), Box<dyn std::error::Error>> {
-    // Three households, the start and the station, at these marks on one straight road.
-    let marks: [u32; 5] = [3, 1, 5, 0, 6];
-    let round = Round {
-        households: vec![Household { ready: 0, due: 20, is_pinned: false }; 3],
-        travel: marks.map(|from| marks.map(|to| from.abs_diff(to))).concat(),
-        start_time: 0,
-        train_time: 30,
-    };
-
-    // Calling at household 1 first would save 4 minutes.
-    let mut order = [0, 1, 2];
-    let timetable = improve(&round, &mut order, USUAL_LONGEST_RUN, 5)?;
-    assert_eq!((order, timetable.riding), ([0, 1, 2], 10));
-
-    let timetable = improve(&round, &mut order, USUAL_LONGEST_RUN, 4)?;
-    assert_eq!((order, timetable.riding), ([1, 0, 2], 6));
-    Ok(())
-}
-```
-
-**A least saving never changes how many lunches miss the train,** since an order that catches it where yours doesn't is worth learning however little it saves.
+Carriers ride from memory, so the last argument is a *least saving* in minutes. The improved order is *worth learning* if it catches a train that yours misses, or if it saves at least that much in one of three things: the total lateness at the doors, the arrival at the station, or the riding. Otherwise your order stays as it is, and you get its timetable, late stops and all. With 0 you always get the improved order.
 
 ## Sharing a round with a relief
-`share` takes what `improve` does, and before the least saving a `Relief`: the minute at which he sets off, and the most tins that he has room for. It never rewrites your order. It returns the carrier's timetable, the relief's if he's sent, and the number of lunches that miss the train.
+`share` also takes a `Relief`, who sets off from the station at a given minute, with room for a given number of tins. It never rewrites your order. It returns the carrier's timetable, the relief's if he's sent, and the number of lunches that miss the train.
 
-**Share the order as it was before improving.** `share` improves it for you, and the order that you pass sets the limits on a handover (step 3 below). One that `improve` has made less late sets tighter limits, which can keep the relief at home while every lunch misses the train. So if you call `improve` first to see whether the train is caught, give it a copy.
-
-**Travel times from the station now matter.** The relief starts there, so `share` reads the matrix's last row, which the other calls never do. If you've been filling that row with zeros, put the real times in it.
+If the improved order misses the train, the relief may take one stretch of its unpinned stops. Such a *handover* is allowed if the carrier keeps a stop and catches the train, and neither the total lateness at the doors nor the relief's lateness for the train is more than in the order you gave. The library chooses the one that leaves the fewest lunches missing the train, and then improves each rider's stops.
 
 ```rust
 use stet_tiffin::{share, Household, Relief, Round, USUAL_LONGEST_RUN};
@@ -139,67 +105,56 @@ fn main() -> Result<(), Box<dyn std::error::Error>> {
 }
 ```
 
-1. The order is improved as `improve` would with a least saving of 0. If that catches the train, the relief isn't sent, however late the doors are.
-2. Otherwise he may take one *stretch* of it: unpinned stops that follow one another, passing over pinned ones, up to his room. He rides it forward or backward, and the carrier rides the rest in the same order.
-3. A handover is *allowed* if the carrier keeps a stop and catches the train, the two riders' total lateness at the doors is no more than that of the order you gave, and the relief is no later for the train than that order is. If none is allowed, he isn't sent.
-4. The one with the fewest lunches missing the train is chosen, comparing them as they're made, before step 5. Ties go to the least lateness at the doors, then the fewest tins, then the earliest stretch, then forward.
-5. Each rider's stops are then improved as a round of their own, and no more tins change hands.
-6. If the relief still misses the train, and one move of his would catch it with the two riders' total at the doors no more than that of the order you gave, he makes that move and goes on improving.
+The tests share 200 rounds of 30 tins, each with one kitchen 15 minutes behind. With no relief, 2280 lunches miss the train, and with one who has room for six tins, 23 do.
 
-If the relief is sent, the least saving changes nothing. If he isn't, the carrier gets what `improve` gives with the same least saving.
+**Share the order as it was before improving.** An order that `improve` has made less late sets tighter limits on a handover, which can keep the relief at home while every lunch misses the train. So if you call `improve` first, give it a copy.
 
-The tests give it 200 rounds of 30 tins with one kitchen 15 minutes behind. With no relief, 2280 lunches miss the train, and with one who has room for six tins, 23 do.
+**Put real travel times in the station's row of the matrix.** Only `share` reads that row, and zeros there give a wrong answer with no error.
 
-**Sharing can take several times as long as improving.** If the improved order misses the train, `share` tries every stretch that the relief has room for, and then improves both riders' stops. On 400 stops with room for them all, it has taken 1.1 seconds where `improve` took 0.3. On 600, it added up to 7 seconds.
+## Warnings and limits
+**The result may not be the best order,** and it may miss a train that two moves would catch. The tests give the library 100 shuffled rounds of 40 tins that could be ridden on time. With the usual `longest_run` of 3, it got 77 wholly on time, and 16 still missed the train. With one of 40, it got 89 wholly on time, and 1 still missed the train. So if a round is left late, try longer runs.
+
+**Pins weaken the search,** so pin only the stops that must keep their places. Of 300 shuffled test rounds of 30 tins that could be on time, 0 missed the train with no pins, and 49 did with about a fifth of the stops pinned.
+
+**Only the total lateness at the doors is protected.** In a round that was already late, a household that was on time may become late. A round that's given with every window met keeps them all, even if that misses the train.
+
+**The time grows by at least the cube of the number of stops.** With runs of 3, a round of 40 usually takes under 10 ms, 200 take a second or two, and 600 up to a minute and a half. With runs as long as the round, 40 take about 20 ms and 200 half a minute. A search that ends by missing the train can take a quarter to a half longer. Sharing can take several times as long as improving: on 400 stops it has taken 1.1 seconds against 0.3, and on 600 it has added 7 seconds. To be able to stop a call by `stet::Limits::time`, build the crate with `--cancelable`.
+
+**A call needs 20 KiB of free stack,** which the crate gives as `stet::STACK_WANTED`. On a thread with less, the call may be refused, or the process may abort.
+
+**The arguments are checked on every call.** The matrix must be the right size, no window may close before it opens, no number in the order may be over 2^56, `longest_run` must be at least 1, and neither `least_saving` nor a relief's `room` may be negative. A call that breaks one of these returns `stet::Error::Call`. An order that doesn't list each household once is refused with `stet::Error::Failed`.
 
 ## What's proved
-Here, a move *saves the train* if it catches it with the doors no later in total than in the order you gave. The *doors-first order* is the one that the library finds by the second rule alone, under "How it chooses".
-
-Of `improve`, for every round and order that it accepts:
-- Every household appears exactly once, and pinned stops keep their positions.
-- A round that met every window still does, and one that caught the train still does.
-- Neither the total lateness at the doors nor the lateness for the train increases.
-- The order changes only for a better one.
-- You get the improved order if it's worth learning, as it always is with a least saving of 0. Otherwise you keep yours.
-- The least saving doesn't change how many lunches miss the train.
-- If the result misses the train, no single move from it, or from the order you gave, would save the train.
-- No single move would make the improved order better.
-- The improved order is the doors-first order, unless that misses the train and the improved order catches it.
-
-Of `share`, for every round, order and relief that it accepts:
-- Every household is collected exactly once, by one rider or the other. The relief never gets a pinned stop, or more tins than he has room for.
-- A pinned stop comes one place sooner for each stop that's handed over from before it in the improved order, and otherwise keeps its place.
-- The relief is sent exactly when the improved order misses the train and a handover is allowed, whatever the least saving, and the carrier then catches it.
-- If the relief isn't sent, the carrier rides what `improve` gives.
-- The least saving doesn't change how many lunches miss the train.
-- If the carrier misses the train, no single move from his order, or from the one you gave, would save the train.
-- If the relief misses the train, no single move from his order would save the train, counting both riders' doors.
-- The handover is the one that step 4 describes. Each rider then gets the improved order of his own stops, unless the relief's misses the train and he gets one that catches it.
-- `missed_lunches` is exact, and no allowed handover would leave fewer missing the train. That compares handovers as they're made, before step 5.
-- Neither the total lateness at all the doors nor either rider's lateness for the train is more than in the order you gave.
-
-Of every timetable that any call returns:
-- Every number in it is exact. Each leg takes its travel time, and the rider leaves a door as soon as the tin is ready and no sooner. The relief's first leg is from the station, at his own starting time.
-- `late_stops` lists just the late stops, each with its minutes, and they add up to `door_lateness`.
-
-For every call that passes the checks below:
-- An order is refused exactly when it doesn't list each household once, and is then left as it was. The household that the refusal names really is unknown, repeated or missing.
+These hold of every call whose arguments pass those checks:
 - The call ends, and nothing overflows or panics, short of running out of memory.
+- An order is refused exactly when it doesn't list each household once, and is then left as it was. The household that the refusal names really is unknown, repeated or missing.
+- Every number in a timetable is exact, and `late_stops` lists just the late stops, each with its minutes.
 
-The claims are in tiffin.stet. The terms that they use are in src/rules.stet and src/relief_rules.stet, which call none of the library's code. The exceptions are the doors-first order and the improved orders, which the claims take from the library's own search. A term could itself be wrong, so src/checks.stet proves that those for the timetable, a move, *better*, *worth learning*, a stretch and the relief's start agree with a second description of each.
+These hold of both `improve` and `share`:
+- Every household is collected exactly once.
+- Neither the total lateness at the doors nor a rider's lateness for the train is more than in your order. So a round that met every window still does, and one that caught the train still does.
+- If the carrier misses the train, no single move from his order, or from yours, would save it.
+- The least saving never changes how many lunches miss the train.
 
-**Where the proofs stop.** They're about the Stet code, and take the travel times and windows as given. They don't say that the order is the best one, that an on-time order is found when there is one, or how long a call takes. A result may miss a train that two moves would catch. And only the doors' total is protected: in a round that was already late, a household that was on time may become late.
+These hold of `improve`:
+- Pinned stops keep their places, and the order changes only for a better one.
+- You get the improved order if it's worth learning, and otherwise you keep yours.
+- No single move would make the improved order better. It's the doors-first order, unless that misses the train and the improved order catches it.
 
-**Checked on every call,** before anything runs: that the matrix is the right size, that no window closes before it opens, that no number in the order is over 2^56, that `longest_run` is at least 1, and that neither `least_saving` nor a relief's `room` is negative. A call that breaks one of these returns `stet::Error::Call`, where a refused order is `stet::Error::Failed`.
+These hold of `share`:
+- The relief is sent exactly when the improved order misses the train and a handover is allowed, and the carrier then catches it. Otherwise the carrier rides what `improve` gives.
+- The relief never gets a pinned stop, or more tins than he has room for. A pinned stop only moves up by one place for each stop that's handed over from before it in the improved order.
+- `missed_lunches` is exact, and no allowed handover would leave fewer. That compares handovers as they're made, before each rider's stops are improved.
+- Each rider gets the improved order of his own stops, unless the relief's misses the train and he gets one that catches it. If he still misses it, no single move from his order would save it, counting both riders' doors.
 
-**Only tested,** by `stet test --scripts`:
-- The passing of values to and from Rust: each field of a round, a relief, a timetable and a shared round, each kind of refusal, and that a call which fails the checks above leaves the order alone.
-- That a call which is stopped by `stet::Limits::memory` leaves the order alone too.
-- The examples above, which are run as they're written here, and what the planner prints.
-- That the doors-first order is the very one that earlier versions returned, before they put the train first. The tests compare it with a plain model of that search.
-- Which order catches the train, where several could. That includes going back to your order only as a last resort, taking the first move that's found, and the order that step 6 ends with. The tests compare these with a plain model too.
-- That improving one rider's stops gives the same order as numbering them afresh and passing them to `improve` would. The tests compare it with a plain model that does so.
-- The counts of test rounds that end on time or miss the train, and of lunches that miss it, which have to be exactly those above.
-- The wording of a refusal, and which fault it names if there are several.
+The proofs are about the Stet code, and take the travel times and windows as given. The claims are in tiffin.stet. They take the doors-first and improved orders from the library's own search. Their other terms are in src/rules.stet and src/relief_rules.stet, which call none of the library's code, and src/checks.stet proves that the main ones agree with a second description.
 
-tests/ also compares the library with a slow, plain model. The running times and the time limit above were tried by hand, and no test checks them. NOTES.md has the decisions that the spec left open.
+## What's only tested
+`stet test --scripts` runs the tests. They check these things, which no proof covers:
+- The search ends with the very order that a slow, plain model does, where several would meet the claims. That goes for each rider's share too.
+- Values and refusals pass correctly to and from Rust.
+- A call leaves the order alone if its arguments fail the checks, or if `stet::Limits::memory` stops it.
+- A refusal has the right wording, and names the right fault if there are several.
+- The examples on this page run as they're shown, its counts of rounds and lunches are exact, and the small planner prints what it should.
+
+The running times, the time limit and the need for stack were tried by hand, and no test checks them. NOTES.md has the rules in full, and the decisions that SPEC.md left open.

@@ -255,6 +255,16 @@ fn the_order_is_left_alone_unless_the_least_saving_is_made() {
 }
 
 #[test]
+fn the_riding_is_that_of_the_order_which_the_least_saving_chooses() {
+    let round = on_a_road([3, 1, 5, 0, 6], vec![window(0, 20); 3], 30);
+    for (least_saving, expected) in [(5, ([0, 1, 2], 10)), (4, ([1, 0, 2], 6))] {
+        let mut order = [0, 1, 2];
+        let timetable = improve(&round, &mut order, 3, least_saving).unwrap();
+        assert_eq!((order, timetable.riding), expected);
+    }
+}
+
+#[test]
 fn the_order_is_rewritten_in_place_and_what_is_still_late_is_reported() {
     let mut order = [0, 1];
     let timetable = improve(&one_way_loop(), &mut order, 3, 0).unwrap();
