@@ -213,6 +213,7 @@ export fn share(
   round.check_order(order)
   improved = search.improved(round, order, longest_run)
   chosen = handover.choose(round, improved, order, relief) else {
+    // Whichever order he rides has the same pins, and no move from it would save the train.
     proof rules.pins_match(round, order, improved)
     proof rules.settled_is_out_of_reach(round, improved, longest_run, door_limit)
     return SharedRound.alone(round, saving.order_to_ride(round, order, improved, least_saving))

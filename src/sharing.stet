@@ -59,13 +59,17 @@ pub fn SharedRound.after(
   claim result.missed_lunches
     == rules.missed_lunches(round, carrier_stops) + rules.missed_lunches(from_station, relief_stops)
 
-  carrier = Timetable.of(round, search.improved(round, chosen.kept, longest_run))
+  kept = search.improved(round, chosen.kept, longest_run)
 
   // The relief's train is worth whatever the carrier leaves of the given total at the doors.
-  relief_door_limit = Outcome.of(round, given).door_lateness - carrier.door_lateness
+  relief_door_limit = Outcome.of(round, given).door_lateness - Outcome.of(round, kept).door_lateness
   relief_round = round.from_station(relief.start_time)
   taken = search.improved_for_relief(relief_round, chosen.taken, longest_run, relief_door_limit)
-  SharedRound.of(carrier, Timetable.of(relief_round, taken))
+  shared = SharedRound.of(Timetable.of(round, kept), Timetable.of(relief_round, taken))
+
+  // The claims read each rider's stops back from his timetable.
+  prove rules.carrier_stops(shared) == kept, rules.relief_stops(shared) == taken
+  shared
 }
 
 fn SharedRound.of(take carrier: Timetable, take relief: Timetable?) -> SharedRound {
