@@ -143,6 +143,11 @@ pub proof fn Stretch.survives_reordering(
     }
   }
 
+  // Ties are broken, so the claims' best stretch can only be this one.
+  claim every other: Stretch {
+    if other.is_best(round, order, given, relief) { other == self }
+  }
+
   @shares_out(round, order, kept, taken)
   @closes_up(round, order, kept, taken)
 }

@@ -68,7 +68,6 @@ pub fn improved(round: Round, given: [Size], longest_run: RunLength) -> List<Siz
   // Improving may have led away from a train that was one move off.
   var retry = caught_by_one_move(round, given, longest_run) else return search.order
   retry.settle(longest_run, :train_first)
-  proof retry.explain_settled(longest_run)
   retry.order
 }
 
